@@ -1,0 +1,41 @@
+import random
+
+fn pair(threads: List<Int?>, departures: List<Duration?>) -> (Int, Int)? {
+  choose(threads, departures).map(hint => (hint.traveler(), hint.partner()))
+}
+
+test "the loop with the earliest departure comes first, and that traveler gets their bag" {
+  expect pair([1, 0, 3, 4, 2], [40s, 50s, 90s, 30s, 90s]) == some((3, 2))
+}
+
+test "a thread that isn't a loop yet is passed over, however urgent" {
+  expect pair([1, none, 3, 2], [5s, 5s, 60s, 70s]) == some((2, 3))
+}
+
+test "a tie goes to whoever arrived first" {
+  expect pair([1, 0, 3, 2], [9s, 9s, 9s, 9s]) == some((0, 1))
+}
+
+test "someone who has left is never part of a hint" {
+  expect pair([1, 2, 0], [10s, 20s, none]) == some((0, 1))
+  expect pair([1, 0], [10s, none]) is none
+}
+
+test "there's no hint without a known mix-up" {
+  expect pair([], []) is none
+  expect pair([0, none, none], [1s, 2s, 3s]) is none
+}
+
+test "following the hints gives everyone their own bag" (seed: u32) {
+  var rng = random.new(seed)
+  var threads: List<Int?> = [0, 1, 2, 3, 4, 5, 6, 7]
+  rng.shuffle(edit threads)
+  var departures = List<Duration?>()
+  for _ in threads { departures.push(1s * rng.below(5)) }
+
+  for _ in 0..7 {
+    if choose(threads, departures) is some(hint) { threads.swap(hint.traveler(), hint.partner()) }
+  }
+
+  expect threads == [0, 1, 2, 3, 4, 5, 6, 7]
+}
