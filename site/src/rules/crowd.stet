@@ -1,0 +1,158 @@
+// How the travelers move, and when they collide. It knows nothing of their bags.
+import random { Rng }
+import ./hall
+import ./vector { Vector }
+import ./walker { Walker, apology_time }
+
+// Two travelers collide when one steps this near to the other.
+pub const contact = 40.0
+
+const personal_space = 48.0
+const dodge_range = 85.0
+const longest_stroll = 170.0
+const recoil_speed = 60.0
+
+pub data Collision { mover: Int, other: Int }
+
+pub data Crowd { walkers: List<Walker> = [], rng: Rng }
+
+// Moves everyone a step, and returns the collisions in the order that they happened.
+pub fn Crowd.advance(edit self, elapsed: Duration) -> List<Collision> {
+  var collisions = List<Collision>()
+  for who in 0..@walkers.size {
+    if not @walkers[who].is_here() { continue }
+    if @walkers[who].is_apologizing() {
+      @step_back(who, elapsed)
+    } else if @walkers[who].plan is :rest(time_left) {
+      @rest(who, time_left - elapsed)
+    } else {
+      for other in @walk(who, elapsed) { collisions.push(Collision { mover: who, other }) }
+    }
+  }
+
+  collisions
+}
+
+pub fn Crowd.goal(self, who: Int) -> Vector {
+  match @walkers[who].plan {
+    :enter(spot) | :stroll(spot) | :drift(spot) | :nudged(:spot(spot)) => spot
+    :nudged(:person(other)) => @walkers[other].position
+    :board | :run => hall.door(@walkers[who].platform)
+    :rest(_) | :gone => @walkers[who].position
+  }
+}
+
+fn Crowd.step_back(edit self, who: Int, elapsed: Duration) {
+  walker = @walkers[who]
+  slowing = walker.apology_left.float_seconds() / apology_time.float_seconds()
+  next =
+    step_from(walker.position, walker.recoil * (recoil_speed * slowing * elapsed.float_seconds()))
+  if @approached(who, next, personal_space).is_empty() { @walkers[who].position = next }
+  @walkers[who].apology_left -= elapsed
+}
+
+fn Crowd.rest(edit self, who: Int, time_left: Duration) {
+  here = @walkers[who].position
+  @walkers[who].plan = if time_left > 0s {
+    :rest(time_left)
+  } else if @walkers[who].is_reading {
+    :drift(@random_spot())
+  } else {
+    :stroll(hall.nearest_on_floor(here + (@quiet_spot(3) - here).limited_to(longest_stroll)))
+  }
+}
+
+// Returns whoever this step ran into.
+fn Crowd.walk(edit self, who: Int, elapsed: Duration) -> List<Int> {
+  (plan, here) = (@walkers[who].plan, @walkers[who].position)
+  stride = plan.speed * elapsed.float_seconds()
+  heading = @heading(who)
+  next = step_from(here, heading * stride)
+  if plan.is_careful and not @approached(who, next, personal_space).is_empty() {
+    if plan is :stroll(_) | :enter(_) { @walkers[who].plan = :rest(500ms) }
+    return []
+  }
+
+  struck = @approached(who, next, contact)
+  @walkers[who].position = next
+  if heading.x.abs() > 0.2 { @walkers[who].faces_left = heading.x < 0.0 }
+  for other in struck {
+    there = @walkers[other].position
+    @walkers[who].apologize_to(there)
+    @walkers[other].apologize_to(next)
+  }
+
+  if struck.is_empty() { @stop_if_arrived(who, stride) }
+  struck
+}
+
+fn Crowd.stop_if_arrived(edit self, who: Int, stride: F64) {
+  goal = @goal(who)
+  edit walker = @walkers[who]
+  if walker.plan is :board | :run {
+    if hall.is_in_doorway(walker.position, walker.platform) { walker.plan = :gone }
+  } else if walker.position.distance_to(goal) <= stride {
+    walker.plan = :rest(1ms * @rng.between(1500, 4500))
+  }
+}
+
+// Those who'd be within `range` of a step to `next`, and nearer than they are now. Stepping away
+// from someone doesn't count, which is why one collision is never taken for two.
+fn Crowd.approached(self, who: Int, next: Vector, range: F64) -> List<Int> {
+  var found = List<Int>()
+  for other, walker in @walkers {
+    if other == who or not walker.is_here() { continue }
+    gap = walker.position.distance_to(next)
+    if gap < range and gap < walker.position.distance_to(@walkers[who].position) {
+      found.push(other)
+    }
+  }
+
+  found
+}
+
+fn Crowd.heading(self, who: Int) -> Vector {
+  here = @walkers[who].position
+  ahead = (@goal(who) - here).unit()
+  if not @walkers[who].plan.dodges { return ahead }
+
+  var heading = ahead
+  for other in @approached(who, here + ahead, dodge_range) {
+    toward = @walkers[other].position - here
+    urgency = (dodge_range - toward.length()) / (dodge_range - personal_space)
+    aside = toward.unit().turned()
+    heading += (if aside.dot(ahead) >= 0.0 { aside } else { aside * -1.0 }) * urgency
+    heading -= toward.unit() * (urgency * 1.2 * toward.unit().dot(ahead))
+  }
+
+  heading.unit()
+}
+
+// Whichever of a few random spots is farthest from everyone, which keeps the crowd spread out.
+pub fn Crowd.quiet_spot(edit self, tries: Int) -> Vector {
+  var best = @random_spot()
+  for _ in 1..tries {
+    spot = @random_spot()
+    if @elbow_room(spot) > @elbow_room(best) { best = spot }
+  }
+
+  best
+}
+
+fn Crowd.elbow_room(self, spot: Vector) -> F64 {
+  gaps =
+    @walkers.filter(walker => walker.is_here()).map(walker => walker.position.distance_to(spot))
+  gaps.min() else hall.width
+}
+
+// People keep clear of the doors and the walls unless they have a reason not to.
+fn Crowd.random_spot(edit self) -> Vector {
+  Vector { x: F64(@rng.between(90, 870)), y: F64(@rng.between(235, 550)) }
+}
+
+// The walls stop a step, though someone who's still in the street may walk in.
+fn step_from(here: Vector, step: Vector) -> Vector {
+  next = here + step
+  inside = hall.nearest_on_floor(next)
+  Vector { x: inside.x, y: max(inside.y, min(next.y, here.y)) }
+}

@@ -1,0 +1,67 @@
+import random
+import ./walker { Plan }
+
+fn at(x: F64, y: F64, plan: Plan = :rest(1h)) -> Walker {
+  Walker { position: Vector { x, y }, platform: :one, plan }
+}
+
+fn crowd_of(take walkers: List<Walker>) -> Crowd { Crowd { walkers, rng: random.new(1) } }
+
+fn run_for(edit crowd: Crowd, time: Duration) -> List<(Int, Int)> {
+  var pairs = List<(Int, Int)>()
+  for _ in 0..time / 20ms {
+    for collision in crowd.advance(20ms) { pairs.push((collision.mover, collision.other)) }
+  }
+
+  pairs
+}
+
+test "two who walk into each other collide once, and step apart" {
+  var crowd =
+    crowd_of([at(200.0, 300.0, :nudged(:person(1))), at(400.0, 300.0, :nudged(:person(0)))])
+  expect run_for(edit crowd, 2s).size == 1
+  expect crowd.walkers[0].position.distance_to(crowd.walkers[1].position) > 80.0
+}
+
+test "a nudged traveler hits whoever is in the way, and goes no farther" {
+  var crowd = crowd_of([at(200.0, 300.0, :nudged(:person(2))), at(400.0, 330.0), at(600.0, 300.0)])
+  expect run_for(edit crowd, 4s) == [(0, 1)]
+}
+
+test "a reader walks into someone whom a stroller goes round" {
+  beyond = Vector { x: 400.0, y: 300.0 }
+  var reading = crowd_of([at(200.0, 300.0, :drift(beyond)), at(300.0, 300.0)])
+  expect run_for(edit reading, 3s) == [(0, 1)]
+
+  var strolling = crowd_of([at(200.0, 300.0, :stroll(beyond)), at(300.0, 300.0)])
+  expect run_for(edit strolling, 9s).is_empty()
+  expect strolling.walkers[0].position.distance_to(beyond) < 1.0
+}
+
+test "someone who has gone through their door can't be hit" {
+  var crowd = crowd_of([at(120.0, 200.0, :board), at(700.0, 150.0, :nudged(:person(0)))])
+  expect run_for(edit crowd, 4s).is_empty()
+  expect not crowd.walkers[0].is_here()
+  expect crowd.walkers[1].plan is :rest(_)
+}
+
+test "nobody gets within reach of another without a collision" (seed: u16) {
+  var crowd = Crowd { rng: random.new(seed) }
+  for who in 0..4 {
+    position = crowd.quiet_spot(20)
+    crowd.walkers.push(Walker { position, platform: :two, plan: :nudged(:person((who + 1) % 4)) })
+  }
+
+  for _ in 0..150 {
+    before = crowd.walkers.map(walker => walker.position)
+    pairs = run_for(edit crowd, 20ms)
+    for a, walker in crowd.walkers {
+      for b in 0..a {
+        is_touching = walker.position.distance_to(crowd.walkers[b].position) < 40.0
+        if is_touching and before[a].distance_to(before[b]) >= 40.0 {
+          expect pairs.count(pair => pair == (a, b) or pair == (b, a)) == 1
+        }
+      }
+    }
+  }
+}

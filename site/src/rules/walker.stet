@@ -1,0 +1,44 @@
+// One traveler's feet: where they are, and where they're going.
+import ./timetable { Platform }
+import ./vector { Vector }
+
+pub type Target = spot(Vector) | person(Int)
+
+// A careful walker stops short of anyone in the way, and one who dodges tries to go round.
+pub table Plan   | speed: F64 | is_careful: Bool | dodges: Bool {
+  rest(Duration) | 0.0        | true             | false
+  enter(Vector)  | 95.0       | true             | true
+  stroll(Vector) | 30.0       | true             | true
+  drift(Vector)  | 38.0       | false            | false
+  nudged(Target) | 190.0      | false            | false
+  board          | 105.0      | true             | true
+  run            | 230.0      | false            | true
+  gone           | 0.0        | true             | false
+}
+
+pub const apology_time = 900ms
+
+pub data Walker {
+  position: Vector,
+  platform: Platform,
+  // Someone who's reading a newspaper drifts about without looking.
+  is_reading: Bool = false,
+  plan: Plan = :rest(0s),
+  // After a bump they apologize, and step back along `recoil` while they do.
+  apology_left: Duration = 0s,
+  recoil: Vector = Vector {},
+  faces_left: Bool = false,
+}
+
+pub fn Walker.is_here(self) -> Bool { @plan is not :gone }
+pub fn Walker.is_leaving(self) -> Bool { @plan is :run | :gone }
+pub fn Walker.is_apologizing(self) -> Bool { @apology_left > 0s }
+pub fn Walker.is_walking(self) -> Bool { @plan.speed > 0.0 and not @is_apologizing() }
+
+// A bump makes someone forget where they were going, unless their train is leaving.
+pub fn Walker.apologize_to(edit self, other: Vector) {
+  @apology_left = apology_time
+  @recoil = (@position - other).unit()
+  @faces_left = other.x < @position.x
+  if not @is_leaving() { @plan = :rest(1.5s) }
+}
