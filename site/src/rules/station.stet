@@ -1,0 +1,166 @@
+// One shift in the concourse. This ties the crowd's collisions to the luggage, and the timetable to
+// the crowd.
+import random
+import ./arrivals
+import ./cast { Character }
+import ./crowd { Collision, Crowd }
+import ./hall
+import ./loops { Effect }
+import ./luggage { Luggage }
+import ./shift { Shift, Wave }
+import ./timetable { Platform, Timetable }
+import ./walker { Target, Walker }
+
+pub const most_peeks = 4
+pub const peek_recovery = 2s
+
+// Nobody crosses more than a few units in a step this long, so no collision is jumped over.
+const longest_step = 20ms
+
+// Nobody arrives for a train that leaves sooner than this.
+const fair_warning = 25s
+
+// Something that the player saw or heard. `reunited` has those who are seen to get their own bag.
+pub type Event =
+  | bump(a: Int, b: Int, effect: Effect, reunited: List<Int>)
+  | arrival(count: Int)
+  | whistle(Platform)
+
+// Traveler number n is `cast[n]`, and walks as `crowd.walkers[n]`.
+pub type Station {
+  pub readonly shift: Shift,
+  pub readonly cast: List<Character>,
+  pub readonly crowd: Crowd,
+  pub readonly timetable: Timetable,
+  pub readonly clock: Duration = 0s,
+  pub readonly waves_due: List<Wave>,
+  pub readonly bump_count: Int = 0,
+  luggage: Luggage = Luggage(),
+  // Each peek uses up `peek_recovery` of this, and time gives it back.
+  pub readonly nerve: Duration = peek_recovery * most_peeks,
+}
+
+pub fn Station.new(shift: Shift, seed: Int) -> Station {
+  var rng = random.new(seed)
+  cast = rng.sample(Character.all, Character.all.size)
+  timetable = Timetable(shift.departures())
+  var station = Station { shift, cast, crowd: Crowd { rng }, timetable, waves_due: shift.waves() }
+  _ = station.admit_next_wave()
+  station
+}
+
+pub fn Station.threads(self) -> [Int?] { @luggage.threads }
+pub fn Station.walker(self, who: Int) -> read Walker { @crowd.walkers[who] }
+pub fn Station.name(self, who: Int) -> Str { @cast[who].first_name }
+pub fn Station.peeks_left(self) -> Int { @nerve / peek_recovery }
+
+pub fn Station.time_left(self, who: Int) -> Duration {
+  @timetable.train(@walker(who).platform).time_left
+}
+
+// Whether the player knows that a traveler has their own bag.
+pub fn Station.is_sorted(self, who: Int) -> Bool { @luggage.threads[who] == who }
+
+pub fn Station.is_in_sight(self, who: Int) -> Bool { @walker(who).is_here() }
+
+pub fn Station.in_sight(self) -> List<Int> {
+  List.filled_by(@crowd.walkers.size, who => Int(who)).filter(who => @is_in_sight(who))
+}
+
+pub fn Station.can_nudge(self, who: Int) -> Bool {
+  @is_in_sight(who) and not @walker(who).is_leaving()
+}
+
+pub fn Station.is_over(self) -> Bool {
+  @waves_due.is_empty() and not @crowd.walkers.any(walker => walker.is_here())
+}
+
+// The owner of the bag that each traveler went off with. This is the page's only way to the real
+// bags, and it tells nothing while anyone is left.
+pub fn Station.unpacked(self) -> List<Int> {
+  claim if @is_over() { result.size == @threads().size } else { result.is_empty() }
+
+  if not @is_over() { return [] }
+  List.filled_by(@threads().size, who => @luggage.unpack(who))
+}
+
+// Returns false, at no cost, if the tag is known or out of sight or there's no peek left.
+pub fn Station.peek(edit self, who: Int) -> Bool {
+  claim every other in 0..@threads().size {
+    (result and other == who) or @threads()[other] == (old @threads())[other]
+  }
+
+  if not @is_in_sight(who) or @threads()[who] is not none or @peeks_left() == 0 { return false }
+  @luggage.peek(who)
+  @nerve -= peek_recovery
+  true
+}
+
+pub fn Station.nudge(edit self, who: Int, target: Target) {
+  if not @can_nudge(who) { return }
+  @crowd.walkers[who].plan = match target {
+    :spot(spot) => :nudged(:spot(hall.nearest_on_floor(spot)))
+    :person(other) if other != who and @is_in_sight(other) => :nudged(target)
+    :person(_) => return
+  }
+}
+
+pub fn Station.toggle_door(edit self, platform: Platform) { @timetable.toggle_door(platform) }
+
+pub fn Station.advance(edit self, elapsed: Duration) -> List<Event> {
+  var events = List<Event>(), left = elapsed
+  while left > 0s and not @is_over() {
+    events.append(@step(min(left, longest_step)))
+    left -= longest_step
+  }
+
+  events
+}
+
+fn Station.step(edit self, elapsed: Duration) -> List<Event> {
+  var events = @run_clocks(elapsed)
+  if @waves_due.first() is some(wave) and wave.at <= @clock { events.push(@admit_next_wave()) }
+  for who in 0..@crowd.walkers.size { @send_to_train(who) }
+  for collision in @crowd.advance(elapsed) { events.push(@swap_bags(collision)) }
+  events
+}
+
+fn Station.run_clocks(edit self, elapsed: Duration) -> List<Event> {
+  @clock += elapsed
+
+  // It takes both hands to hold a door.
+  if @timetable.held_door is none { @nerve = min(@nerve + elapsed, peek_recovery * most_peeks) }
+  open = Platform.all.filter(platform => @timetable.door(platform) != :closed)
+  @timetable.advance(elapsed)
+  open
+    .filter(platform => @timetable.door(platform) == :closed)
+    .map(platform => Event.whistle(platform))
+}
+
+// This goes by the threads, since anyone who set off with an unread tag would give it away.
+fn Station.send_to_train(edit self, who: Int) {
+  plan = @walker(who).plan
+  @crowd.walkers[who].plan = match plan {
+    :gone => return
+    _ if @time_left(who) <= 0s => :run
+    :nudged(_) => return
+    _ if @is_sorted(who) => :board
+    else => return
+  }
+}
+
+fn Station.swap_bags(edit self, collision: Collision) -> Event {
+  (a, b) = (collision.mover, collision.other)
+  effect = loops.effect_of_bump(@threads(), a, b)
+  @luggage.bump(a, b)
+  @bump_count += 1
+  :bump(a, b, effect, [a, b].filter(who => @is_sorted(who)))
+}
+
+fn Station.admit_next_wave(edit self) -> Event {
+  wave = @waves_due.remove(0)
+  platforms = Platform.all.filter(platform => @timetable.train(platform).time_left >= fair_warning)
+  for size in wave.parties { @luggage.admit(size) }
+  arrivals.bring_in(edit @crowd, wave, platforms)
+  :arrival(wave.parties.sum())
+}
