@@ -8,7 +8,9 @@ import ./hall
 import ./loops { Effect }
 import ./luggage { Luggage }
 import ./shift { Shift, Wave }
+import ./steam { Vent }
 import ./timetable { Platform, Timetable }
+import ./vector { Vector }
 import ./walker { Target, Walker }
 
 pub const most_peeks = 4
@@ -23,6 +25,7 @@ const fair_warning = 25s
 // Something that the player saw or heard. `reunited` has those who are seen to get their own bag.
 pub type Event =
   | bump(a: Int, b: Int, effect: Effect, reunited: List<Int>)
+  | muffled_bump
   | arrival(count: Int)
   | whistle(Platform)
 
@@ -61,7 +64,20 @@ pub fn Station.time_left(self, who: Int) -> Duration {
 // Whether the player knows that a traveler has their own bag.
 pub fn Station.is_sorted(self, who: Int) -> Bool { @luggage.threads[who] == who }
 
-pub fn Station.is_in_sight(self, who: Int) -> Bool { @walker(who).is_here() }
+pub fn Station.vents(self) -> List<Vent> { steam.vents(@shift, @clock) }
+
+fn Station.cloud_over(self, who: Int) -> Vent? {
+  @vents().first_where(vent => vent.hides(@walker(who).position))
+}
+
+pub fn Station.is_in_sight(self, who: Int) -> Bool {
+  @walker(who).is_here() and @cloud_over(who) is none
+}
+
+// Where the player would say that a traveler is. In steam, that's just the middle of the cloud.
+pub fn Station.seen_at(self, who: Int) -> Vector {
+  @cloud_over(who)?.center else @walker(who).position
+}
 
 pub fn Station.in_sight(self) -> List<Int> {
   List.filled_by(@crowd.walkers.size, who => Int(who)).filter(who => @is_in_sight(who))
@@ -122,6 +138,10 @@ fn Station.step(edit self, elapsed: Duration) -> List<Event> {
   if @waves_due.first() is some(wave) and wave.at <= @clock { events.push(@admit_next_wave()) }
   for who in 0..@crowd.walkers.size { @send_to_train(who) }
   for collision in @crowd.advance(elapsed) { events.push(@swap_bags(collision)) }
+  for who in 0..@crowd.walkers.size {
+    if @cloud_over(who) is not none { @luggage.lose_sight_of(who) }
+  }
+
   events
 }
 
@@ -145,6 +165,7 @@ fn Station.send_to_train(edit self, who: Int) {
     _ if @time_left(who) <= 0s => :run
     :nudged(_) => return
     _ if @is_sorted(who) => :board
+    :board => :rest(1s)
     else => return
   }
 }
@@ -154,6 +175,7 @@ fn Station.swap_bags(edit self, collision: Collision) -> Event {
   effect = loops.effect_of_bump(@threads(), a, b)
   @luggage.bump(a, b)
   @bump_count += 1
+  if [a, b].any(who => @cloud_over(who) is not none) { return :muffled_bump }
   :bump(a, b, effect, [a, b].filter(who => @is_sorted(who)))
 }
 

@@ -60,3 +60,85 @@ test "a shift that's left alone ends soon after its last train, with one bag eac
   expect station.is_over()
   expect station.unpacked().sorted() == List.filled_by(shift.headcount(), who => Int(who))
 }
+
+// Stands everyone still along the back wall, except for those who are given spots of their own.
+fn posed(shift: Shift, spots: [(F64, F64)]) -> Station {
+  var station = Station(shift, 1)
+  for who in 0..station.crowd.walkers.size {
+    (x, y) = spots.get(who) else (90.0 * F64(who), 200.0)
+    station.crowd.walkers[who].position = Vector { x, y }
+    station.crowd.walkers[who].plan = :rest(1h)
+  }
+
+  station
+}
+
+test "steam takes a thread, and it doesn't come back when the steam clears" {
+  var station = posed(:noon, [(270.0, 500.0), (370.0, 410.0)])
+  expect station.peek(0) and station.peek(1)
+  _ = station.advance(5.9s)
+  expect station.threads()[0] == 1
+
+  _ = station.advance(0.2s)
+  expect station.threads()[0] is none and station.threads()[1] == 2
+  expect not station.peek(0) and not station.can_nudge(0)
+  expect station.seen_at(0) == Vector { x: 270.0, y: 410.0 }
+
+  _ = station.advance(4s)
+  expect station.threads()[0] is none and station.peek(0)
+}
+
+test "a bump in the steam swaps bags like any other, but the player only hears it" {
+  var station = posed(:noon, [(200.0, 410.0), (340.0, 410.0)])
+  _ = station.advance(5.9s)
+  _ = station.peek(0)
+  station.nudge(0, :person(1))
+  expect station.advance(1s) == [:muffled_bump]
+  expect station.luggage.unpack(0) == 2 and station.luggage.unpack(1) == 1
+  expect station.threads().all(thread => thread is none)
+}
+
+type Move = peek(u8) | nudge(u8, u8) | hold(Platform) | wait
+
+// This model ties what's known to the bags, where the game ties it to their holders.
+test "the threads are just the tags that were read and stayed out of the steam" (
+  seed: u8,
+  moves: List<Move>,
+) {
+  var station = Station(:noon, seed), tags_read = Set<Int>()
+  _ = station.advance(4s)
+  for move in moves {
+    count = station.threads().size
+    match move {
+      :peek(n) => if station.peek(n % count) { tags_read.add(station.luggage.unpack(n % count)) }
+      :nudge(a, b) => station.nudge(a % count, :person(b % count))
+      :hold(platform) => station.toggle_door(platform)
+      :wait => {}
+    }
+
+    for _ in 0..20 {
+      _ = station.advance(20ms)
+      for who, thread in station.threads() {
+        bag = station.luggage.unpack(who)
+        if station.walker(who).is_here() and not station.is_in_sight(who) {
+          tags_read.swap_remove(bag)
+        }
+
+        expect thread == if tags_read.has(bag) { some(bag) } else { none }
+      }
+    }
+  }
+}
+
+test "until a tag is read, nothing that can be seen depends on who has which bag" {
+  var one = Station(:evening, each(0..4))
+  var other = copy one
+  other.luggage.bump(0, 1)
+  other.luggage.bump(8, 9)
+  while not one.is_over() {
+    expect one.advance(1s) == other.advance(1s)
+    expect one.crowd.walkers == other.crowd.walkers and one.threads() == other.threads()
+  }
+
+  expect one.unpacked() != other.unpacked()
+}
