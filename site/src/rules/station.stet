@@ -87,6 +87,12 @@ pub fn Station.can_nudge(self, who: Int) -> Bool {
   @is_in_sight(who) and not @walker(who).is_leaving()
 }
 
+// After its whistle, a train waits only for those who are running for it.
+pub fn Station.has_left(self, platform: Platform) -> Bool {
+  @timetable.door(platform) == :closed
+    and not @crowd.walkers.any(walker => walker.is_here() and walker.platform == platform)
+}
+
 pub fn Station.is_over(self) -> Bool {
   @waves_due.is_empty() and not @crowd.walkers.any(walker => walker.is_here())
 }
