@@ -34,6 +34,7 @@ h1 em { display: block; color: var(--brass); font-size: 1.95em; font-weight: 700
 }
 
 .stage {
+  container-type: inline-size;
   align-self: start;
   overflow: hidden;
   border: 2px solid #8a6d2b;
@@ -41,6 +42,8 @@ h1 em { display: block; color: var(--brass); font-size: 1.95em; font-weight: 700
   background: #121514;
   box-shadow: 0 18px 50px #0008;
 }
+
+dialog { background: var(--panel); color: var(--cream) }
 
 .game > aside { display: flex; flex-direction: column; gap: 1rem }
 

@@ -1,13 +1,29 @@
 // Everyone Has the Wrong Bag: a game of steering travelers into each other.
+import ./game
+import ./panels/departures { Departures }
+import ./panels/menu { PauseMenu, ShiftMenu }
 import ./picture/concourse { Concourse }
 
 view Page() {
-  <main class="game dark">
+  <main class="dark">
+    <Game/>
+    if game.phase == :paused { <PauseMenu/> }
+  </main>
+}
+
+view Game() {
+  <div class="game">
     <div class="stage">
+      <Departures/>
       <Concourse/>
     </div>
     <aside>
       <h1>"Everyone Has the " <em>"Wrong Bag"</em></h1>
+      if game.phase == :choosing {
+        <ShiftMenu/>
+      } else {
+        <button on.click={game.pause()}>"Pause"</button>
+      }
     </aside>
-  </main>
+  </div>
 }

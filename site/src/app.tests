@@ -1,4 +1,5 @@
 import test_tabs { css, open_tab, wait }
+import ./playing { begin }
 
 with test_tabs
 
@@ -8,4 +9,36 @@ test "the page opens on a crowd that mills about, with one suitcase each" {
   expect tab.count(css(".traveler .suitcase")) == 10
   wait(2s)
   expect tab.count(css(".traveler.walking")) > 0
+}
+
+test "a pause stops the clocks, and a shift can be resumed, started over or left" {
+  tab = begin(:dawn)
+  wait(5.5s)
+  tab.click("Pause")
+  wait(1m)
+  tab.click("Resume")
+  wait(1.2s)
+  expect tab.texts(css(".countdown"))[0] == "1:14"
+
+  tab.click("Pause")
+  tab.click("Start over")
+  expect tab.texts(css(".countdown"))[0] == "1:20"
+
+  tab.click("Pause")
+  tab.click("All shifts")
+  expect tab.is_visible("Rush Hour")
+}
+
+test "a shift pauses when its tab is hidden" {
+  tab = begin(:dawn)
+  tab.hide()
+  tab.show()
+  expect tab.is_visible("Tea break")
+}
+
+test "new passengers arrive, each with one suitcase" {
+  tab = begin(:dawn)
+  expect tab.count(css(".traveler")) == 3
+  wait(31s)
+  expect tab.count(css(".traveler")) == 7 and tab.count(css(".traveler .suitcase")) == 7
 }

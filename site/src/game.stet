@@ -1,16 +1,66 @@
 // The shift that's on screen, and the loop that runs it.
+import ./rules/demo
+import ./rules/shift { Shift }
 import ./rules/station { Station }
+import ./rules/timetable { Platform }
 
-pub var station = Station(:evening, Random.below(1 << 30))
+// While the player is choosing a shift, the concourse plays by itself.
+pub type Phase = choosing | playing | paused
+
+pub var phase = Phase.choosing
+pub var station = demo.opening()
+
+pub fn start(shift: Shift) {
+  @station = Station(shift, Random.below(1 << 30))
+  @phase = :playing
+}
+
+pub fn quit() {
+  @station = demo.opening()
+  @phase = :choosing
+}
+
+pub fn pause() {
+  if @phase == :playing { @phase = :paused }
+}
+
+pub fn resume() {
+  if @phase == :paused { @phase = :playing }
+}
+
+pub fn toggle_door(platform: Platform) { @station.toggle_door(platform) }
 
 task run_frames {
+  run while @phase is :choosing | :playing
+
   var last_frame = await Window.next_frame()
   loop {
     now = await Window.next_frame()
 
     // A stalled page gets no frames, so a long gap counts as a short one.
-    elapsed = 1us * ((now - last_frame) * 1000.0).to_int_clamped(0, 100_000)
+    advance(1us * ((now - last_frame) * 1000.0).to_int_clamped(0, 250_000))
     last_frame = now
-    _ = @station.advance(elapsed)
+  }
+}
+
+fn advance(elapsed: Duration) {
+  _ = @station.advance(elapsed)
+  if @station.is_over() { quit() }
+}
+
+task play_demo {
+  run while @phase == :choosing
+
+  await sleep(2s)
+  loop {
+    await sleep(1.2s)
+    demo.take_turn(edit @station)
+  }
+}
+
+task pause_when_away {
+  loop {
+    await Window.wait_for(["blur"])
+    pause()
   }
 }

@@ -1,0 +1,27 @@
+// The shift that plays by itself on the first screen.
+import ./advice
+import ./loops
+import ./station { Station, peek_recovery }
+
+// With this seed, the first screen has three loops that are well spread out.
+const seed = 506
+
+pub fn opening() -> Station {
+  var station = Station(:evening, seed)
+  for who in station.in_sight() {
+    if station.peeks_left() == 0 { _ = station.advance(peek_recovery) }
+    _ = station.peek(who)
+  }
+
+  station
+}
+
+expect loops.mix_ups(opening().threads()).size == 3
+
+pub fn take_turn(edit station: Station) {
+  match advice.for_station(station) {
+    :bump(mover, urgent) => station.nudge(mover, :person(urgent))
+    :peek(who) => _ = station.peek(who)
+    :wait => return
+  }
+}
