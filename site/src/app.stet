@@ -1,11 +1,13 @@
 // Everyone Has the Wrong Bag: a game of steering travelers into each other.
 import ./game
+import ./keyboard
 import ./panels/departures { Departures }
+import ./panels/desk { Desk }
 import ./panels/menu { PauseMenu, ShiftMenu }
 import ./picture/concourse { Concourse }
 
 view Page() {
-  <main class="dark">
+  <main class="dark" on.keydown={keyboard.press(event)}>
     <Game/>
     if game.phase == :paused { <PauseMenu/> }
   </main>
@@ -22,7 +24,7 @@ view Game() {
       if game.phase == :choosing {
         <ShiftMenu/>
       } else {
-        <button on.click={game.pause()}>"Pause"</button>
+        <Desk/>
       }
     </aside>
   </div>

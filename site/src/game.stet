@@ -2,6 +2,7 @@
 import ./rules/demo
 import ./rules/shift { Shift }
 import ./rules/station { Station }
+import ./rules/tangle
 import ./rules/timetable { Platform }
 
 // While the player is choosing a shift, the concourse plays by itself.
@@ -9,6 +10,7 @@ pub type Phase = choosing | playing | paused
 
 pub var phase = Phase.choosing
 pub var station = demo.opening()
+pub live threads = tangle.threads(@station)
 
 pub fn start(shift: Shift) {
   @station = Station(shift, Random.below(1 << 30))
@@ -27,6 +29,8 @@ pub fn pause() {
 pub fn resume() {
   if @phase == :paused { @phase = :playing }
 }
+
+pub fn peek(who: Int) { _ = @station.peek(who) }
 
 pub fn toggle_door(platform: Platform) { @station.toggle_door(platform) }
 

@@ -8,3 +8,16 @@ pub fn begin(shift: Shift) -> BrowserTab {
   tab.click(css("[data-shift={shift.name}]"))
   tab
 }
+
+// Those in sight, in order of arrival. In each party, one holds the next one's bag.
+pub fn names(tab: BrowserTab) -> List<Text> { tab.texts(css(".name-plate text:last-child")) }
+
+pub fn tap(tab: BrowserTab, name: Str) { tab.press(name.first_bytes(1).lower_ascii()) }
+
+pub fn tag(tab: BrowserTab, name: Str) -> Text { tab.texts(css("[data-name={name}] .tag"))[0] }
+
+// Where a traveler stands, as in "120.0 300.5".
+pub fn place(tab: BrowserTab, name: Str) -> Text {
+  transform = tab.attribute(css("[data-name={name}]"), "transform") else panic("it has no place")
+  transform.replace("translate(", "").replace(")", "")
+}

@@ -1,9 +1,13 @@
 // The whole picture, from the back wall forward.
+import ../controls
 import ../game
 import ../rules/hall
+import ../rules/tangle
+import ../rules/timetable { last_call }
 import ./figure { Figure }
 import ./scenery
 import ./svg
+import ./threads { Threads }
 
 pub view Concourse() {
   live back_to_front = game.station.in_sight().sorted_by(who => game.station.walker(who).position.y)
@@ -13,8 +17,10 @@ pub view Concourse() {
     viewBox="0 0 {hall.width} {hall.height}"
     role="group"
     aria-label="The concourse"
+    on.pointerup={controls.release(event)}
   >
     <scenery.Hall/>
+    <Threads/>
     for who in @back_to_front { <Traveler who={who}/> }
     for who in game.station.in_sight() { <NamePlate who={who}/> }
     <scenery.Steam/>
@@ -41,15 +47,34 @@ view Traveler(who: Int) {
       />
       <figure.Suitcase/>
     </g>
+    <g transform="translate({if @walker.faces_left { 30 } else { -30 }} -24)"><Tag who={who}/></g>
+  </g>
+}
+
+// The tag on a traveler's bag has its owner's initial, once that's known.
+view Tag(who: Int) {
+  live owner = game.station.threads()[who]
+  live color = game.threads.first_where(thread => thread.holder == who)?.color else tangle.twine
+
+  <g class="tag" class.unread={@owner is none} class.own={@owner == who}>
+    <path fill={@color} d="M -9 10 V -7 L -4 -12 H 4 L 9 -7 V 10 z"/>
+    <text y="5">
+      match @owner {
+        none => "?"
+        some(owner) if owner == who => "✓"
+        some(owner) => "{game.station.name(owner).first_bytes(1)}"
+      }
+    </text>
   </g>
 }
 
 view NamePlate(who: Int) {
   live name = game.station.name(who)
+  live is_urgent = game.station.time_left(who) <= last_call and not game.station.is_sorted(who)
   live width = 32.0 + 8.0 * F64(@name.size)
 
   <g transform={svg.translate(game.station.walker(who).position)}>
-    <g class="name-plate">
+    <g class="name-plate" class.urgent={@is_urgent}>
       <rect x={-@width / 2.0} y="11" width={@width} height="19" rx="9.5"/>
       <circle cx={9.5 - @width / 2.0} cy="20.5" r="9.5"/>
       <text class="platform" x={9.5 - @width / 2.0} y="25">

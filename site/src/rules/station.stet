@@ -64,6 +64,10 @@ pub fn Station.time_left(self, who: Int) -> Duration {
 // Whether the player knows that a traveler has their own bag.
 pub fn Station.is_sorted(self, who: Int) -> Bool { @luggage.threads[who] == who }
 
+pub fn Station.sorted_count(self) -> Int { @everyone().count(who => @is_sorted(who)) }
+
+fn Station.everyone(self) -> List<Int> { List.filled_by(@crowd.walkers.size, who => Int(who)) }
+
 pub fn Station.vents(self) -> List<Vent> { steam.vents(@shift, @clock) }
 
 fn Station.cloud_over(self, who: Int) -> Vent? {
@@ -79,9 +83,7 @@ pub fn Station.seen_at(self, who: Int) -> Vector {
   @cloud_over(who)?.center else @walker(who).position
 }
 
-pub fn Station.in_sight(self) -> List<Int> {
-  List.filled_by(@crowd.walkers.size, who => Int(who)).filter(who => @is_in_sight(who))
-}
+pub fn Station.in_sight(self) -> List<Int> { @everyone().filter(who => @is_in_sight(who)) }
 
 pub fn Station.can_nudge(self, who: Int) -> Bool {
   @is_in_sight(who) and not @walker(who).is_leaving()
