@@ -18,7 +18,7 @@ pub fn bring_in(edit crowd: Crowd, wave: Wave, platforms: [Platform]) {
   crowd.rng.shuffle(edit lanes)
   for lane in lanes {
     var walker = Walker {
-      position: crowd.quiet_spot(25),
+      position: crowd.quiet_spot(),
       platform: platforms[lane % platforms.size],
       is_reading: lane >= count - wave.readers,
       plan: :rest(1ms * crowd.rng.between(500, 4000)),

@@ -9,7 +9,6 @@ pub const contact = 40.0
 
 const personal_space = 48.0
 const dodge_range = 85.0
-const longest_stroll = 170.0
 const recoil_speed = 60.0
 
 pub data Collision { mover: Int, other: Int }
@@ -58,7 +57,7 @@ fn Crowd.rest(edit self, who: Int, time_left: Duration) {
   } else if @walkers[who].is_reading {
     :drift(@random_spot())
   } else {
-    :stroll(hall.nearest_on_floor(here + (@quiet_spot(3) - here).limited_to(longest_stroll)))
+    :stroll(@quiet_spot_near(here))
   }
 }
 
@@ -128,21 +127,29 @@ fn Crowd.heading(self, who: Int) -> Vector {
   heading.unit()
 }
 
-// Whichever of a few random spots is farthest from everyone, which keeps the crowd spread out.
-pub fn Crowd.quiet_spot(edit self, tries: Int) -> Vector {
-  var best = @random_spot()
-  for _ in 1..tries {
-    spot = @random_spot()
-    if @elbow_room(spot) > @elbow_room(best) { best = spot }
-  }
+pub fn Crowd.quiet_spot(edit self) -> Vector {
+  spots = @random_spots(25)
+  @roomiest(spots)
+}
 
-  best
+fn Crowd.quiet_spot_near(edit self, here: Vector) -> Vector {
+  nearest = @random_spots(30).sorted_by(spot => spot.distance_to(here))
+  @roomiest(nearest[..8])
+}
+
+// Heading for wherever is farthest from everyone keeps the crowd spread out.
+fn Crowd.roomiest(self, spots: [Vector]) -> Vector {
+  spots.max_by(spot => @elbow_room(spot)) else panic("there are no spots to choose from")
 }
 
 fn Crowd.elbow_room(self, spot: Vector) -> F64 {
   gaps =
     @walkers.filter(walker => walker.is_here()).map(walker => walker.position.distance_to(spot))
   gaps.min() else hall.width
+}
+
+fn Crowd.random_spots(edit self, count: Size) -> List<Vector> {
+  List.filled_by(count, _ => @random_spot())
 }
 
 // People keep clear of the doors and the walls unless they have a reason not to.

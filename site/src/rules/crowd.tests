@@ -48,7 +48,7 @@ test "someone who has gone through their door can't be hit" {
 test "nobody gets within reach of another without a collision" (seed: u16) {
   var crowd = Crowd { rng: random.new(seed) }
   for who in 0..4 {
-    position = crowd.quiet_spot(20)
+    position = crowd.quiet_spot()
     crowd.walkers.push(Walker { position, platform: :two, plan: :nudged(:person((who + 1) % 4)) })
   }
 
@@ -64,4 +64,11 @@ test "nobody gets within reach of another without a collision" (seed: u16) {
       }
     }
   }
+}
+
+test "strollers go on using the whole hall, and don't gather in the middle" {
+  var crowd = crowd_of(List.filled_by(10, i => at(210.0 + 60.0 * F64(i), 400.0, :rest(0s))))
+  expect run_for(edit crowd, 1m).is_empty()
+  xs = crowd.walkers.map(walker => walker.position.x)
+  expect xs.count(x => x < 300.0) >= 2 and xs.count(x => x > 660.0) >= 2
 }

@@ -4,7 +4,7 @@ import ./loops
 import ./station { Station, peek_recovery }
 
 // With this seed, the first screen has three loops that are well spread out.
-const seed = 506
+const seed = 1377
 
 pub fn opening() -> Station {
   var station = Station(:evening, seed)
