@@ -1,9 +1,11 @@
 // The shift that's on screen, and the loop that runs it.
+import ./controls
 import ./rules/demo
 import ./rules/shift { Shift }
 import ./rules/station { Station }
 import ./rules/tangle
 import ./rules/timetable { Platform }
+import ./rules/walker { Target }
 
 // While the player is choosing a shift, the concourse plays by itself.
 pub type Phase = choosing | playing | paused
@@ -32,6 +34,10 @@ pub fn resume() {
 
 pub fn peek(who: Int) { _ = @station.peek(who) }
 
+pub fn can_nudge(who: Int) -> Bool { @phase == :playing and @station.can_nudge(who) }
+
+pub fn nudge(who: Int, target: Target) { @station.nudge(who, target) }
+
 pub fn toggle_door(platform: Platform) { @station.toggle_door(platform) }
 
 task run_frames {
@@ -48,8 +54,14 @@ task run_frames {
 }
 
 fn advance(elapsed: Duration) {
-  _ = @station.advance(elapsed)
+  _ = @station.advance(station_time(elapsed))
   if @station.is_over() { quit() }
+}
+
+// Time slows while the player takes aim.
+fn station_time(elapsed: Duration) -> Duration {
+  if controls.aiming is not none { return elapsed / 4 }
+  elapsed
 }
 
 task play_demo {

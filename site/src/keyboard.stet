@@ -3,37 +3,54 @@ import widgets/shortcuts { Command }
 import ./controls
 import ./game
 import ./rules/timetable { Platform }
+import ./rules/vector { Vector }
 
-pub type Action = tap(Int) | door(Platform) | pause
+type Action = tap(Int) | pick(Int) | step(Vector) | door(Platform) | cancel | pause
 
-pub const fixed_commands: List<Command<Action>> = [
+const while_aiming: List<Command<Action>> = [
+  Command { id: Action.cancel, label: "Let go", keys: "escape" },
+  Command { id: Action.step(Vector { x: -1.0 }), label: "Send left", keys: "left" },
+  Command { id: Action.step(Vector { x: 1.0 }), label: "Send right", keys: "right" },
+  Command { id: Action.step(Vector { y: -1.0 }), label: "Send up", keys: "up" },
+  Command { id: Action.step(Vector { y: 1.0 }), label: "Send down", keys: "down" },
+]
+
+const at_any_time: List<Command<Action>> = [
   Command { id: Action.pause, label: "Pause", keys: "escape" },
 ]
 
 var listener = shortcuts.Listener()
 
 fn commands() -> List<Command<Action>> {
-  doors = Platform.all.map(platform => Command {
-    id: Action.door(platform),
-    label: platform.destination,
-    keys: "{platform.number()}",
-  })
+  var all = if controls.aiming is none { at_any_time } else { while_aiming + at_any_time }
+  for platform in Platform.all {
+    all.push(Command {
+      id: Action.door(platform),
+      label: "Hold a door",
+      keys: "{platform.number()}",
+    })
+  }
 
-  travelers = game.station.in_sight().map(who => Command {
-    id: Action.tap(who),
-    label: game.station.name(who),
-    keys: game.station.cast[who].initial(),
-  })
+  for who in game.station.in_sight() {
+    initial = game.station.cast[who].initial()
+    all.push(Command { id: Action.tap(who), label: "Tap", keys: initial })
+    all.push(Command { id: Action.pick(who), label: "Pick", keys: "shift+{initial}" })
+  }
 
-  fixed_commands + doors + travelers
+  all
 }
 
 pub fn press(event: KeyEvent) {
   if game.phase != :playing { return }
   chosen = @listener.press(event, commands()) else return
+  if event.repeat { return }
+  controls.forget_pointer()
   match chosen {
     :tap(who) => controls.tap(who)
+    :pick(who) => controls.pick(who)
+    :step(direction) => controls.step_aside(direction)
     :door(platform) => game.toggle_door(platform)
+    :cancel => controls.cancel()
     :pause => game.pause()
   }
 }

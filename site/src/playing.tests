@@ -1,5 +1,5 @@
 // Helpers for the page tests, which know only what the page shows.
-import test_tabs { BrowserTab, css, open_tab }
+import test_tabs { BrowserTab, becomes_true, css, open_tab }
 import ./rules/shift { Shift }
 
 pub fn begin(shift: Shift) -> BrowserTab {
@@ -20,4 +20,17 @@ pub fn tag(tab: BrowserTab, name: Str) -> Text { tab.texts(css("[data-name={name
 pub fn place(tab: BrowserTab, name: Str) -> Text {
   transform = tab.attribute(css("[data-name={name}]"), "transform") else panic("it has no place")
   transform.replace("translate(", "").replace(")", "")
+}
+
+pub fn feet(tab: BrowserTab, name: Str) -> (F64, F64) {
+  [x, y] = place(tab, name).words().list().filter_map(word => word.to_float())
+    else panic("it isn't a point")
+  (x, y)
+}
+
+// Sends one traveler at another, and waits for the apology.
+pub fn bump(tab: BrowserTab, mover: Str, other: Str) {
+  tab.press("shift+{mover.first_bytes(1).lower_ascii()}")
+  tap(tab, other)
+  expect becomes_true(8s, () => tab.count(css(".order")) == 0)
 }

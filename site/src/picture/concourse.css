@@ -1,4 +1,6 @@
 .concourse { display: block; width: 100%; user-select: none; touch-action: none }
+.pointing { cursor: pointer }
+.aiming { cursor: crosshair }
 .shadow { fill: #3a2a1426 }
 
 .name-plate { font-size: 13px; font-weight: 700; text-anchor: middle; fill: var(--ink) }

@@ -5,6 +5,7 @@ import ../rules/hall
 import ../rules/tangle
 import ../rules/timetable { last_call }
 import ./figure { Figure }
+import ./guides
 import ./scenery
 import ./svg
 import ./threads { Threads }
@@ -14,16 +15,24 @@ pub view Concourse() {
 
   <svg
     class="concourse"
+    class.pointing={game.phase == :playing and controls.target is some(:person(_))}
+    class.aiming={controls.aiming is not none}
     viewBox="0 0 {hall.width} {hall.height}"
     role="group"
     aria-label="The concourse"
-    on.pointerup={controls.release(event)}
+    on.pointerdown={controls.pointer_down(event)}
+    on.pointermove={controls.pointer_move(event)}
+    on.pointerup={controls.pointer_up(event)}
+    on.pointercancel={controls.cancel()}
+    on.pointerleave={controls.forget_pointer()}
   >
     <scenery.Hall/>
     <Threads/>
+    <guides.Paths/>
     for who in @back_to_front { <Traveler who={who}/> }
     for who in game.station.in_sight() { <NamePlate who={who}/> }
     <scenery.Steam/>
+    <guides.Outlook/>
   </svg>
 }
 

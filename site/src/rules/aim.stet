@@ -1,6 +1,10 @@
-// Working out what the player is pointing at.
+// Working out what the player is pointing at, and what a nudge there would do.
+import ./crowd { contact }
+import ./hall
+import ./loops { Effect }
 import ./station { Station }
 import ./vector { Vector }
+import ./walker { Target }
 
 // A traveler's position is at their feet, but people point at the middle.
 const body_center = Vector { x: 0.0, y: -22.0 }
@@ -11,4 +15,40 @@ pub fn traveler_at(station: Station, point: Vector) -> Int? {
   feet = point - body_center
   nearest = try station.in_sight().min_by(who => station.seen_at(who).distance_to(feet))
   if station.seen_at(nearest).distance_to(feet) <= reach { nearest } else { none }
+}
+
+pub fn target_at(station: Station, point: Vector) -> Target {
+  who = traveler_at(station, point) else return :spot(hall.nearest_on_floor(point))
+  :person(who)
+}
+
+pub fn end_of(station: Station, target: Target) -> Vector {
+  match target {
+    :spot(spot) => spot
+    :person(who) => station.seen_at(who)
+  }
+}
+
+pub type Forecast = clear | blocked(Int) | bump(Int, Effect)
+
+// What a nudge would do if everyone else stood still, as far as the player can tell.
+pub fn forecast(station: Station, who: Int, target: Target) -> Forecast {
+  (from, to) = (station.seen_at(who), end_of(station, target))
+  var first: Int? = none, nearest = from.distance_to(to)
+  for other in station.in_sight() {
+    walk = walk_until_contact(from, to, station.seen_at(other)) else continue
+    if walk < nearest { (first, nearest) = (other, walk) }
+  }
+
+  struck = first else return :clear
+  if target != :person(struck) { return :blocked(struck) }
+  :bump(struck, loops.effect_of_bump(station.threads(), who, struck))
+}
+
+// How far someone gets before touching a bystander, or none if they'd pass by or walk away.
+fn walk_until_contact(from: Vector, to: Vector, bystander: Vector) -> F64? {
+  ahead = (to - from).unit()
+  (along, aside) = ((bystander - from).dot(ahead), (bystander - from).dot(ahead.turned()))
+  if along <= 0.0 or aside.abs() >= contact { return none }
+  along - (contact * contact - aside * aside).sqrt()
 }

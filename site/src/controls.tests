@@ -1,0 +1,110 @@
+import test_tabs { BrowserTab, css, wait }
+import ./playing { begin, bump, feet, names, tag }
+
+with test_tabs
+
+fn point_to(tab: BrowserTab, name: Str) {
+  (x, y) = feet(tab, name)
+  tab.point_at(css(".concourse"), x, y - 25.0)
+}
+
+fn is_aiming(tab: BrowserTab) -> Bool { tab.count(css(".aim")) == 1 }
+fn orders(tab: BrowserTab) -> Int { tab.count(css(".order")) }
+
+test "a click peeks, and a drag along the thread hands the bag back" {
+  tab = begin(:dawn)
+  [a, b, c] = names(tab) else panic("three start")
+  for name in [a, b, c] {
+    point_to(tab, name)
+    tab.pointer_down()
+    tab.pointer_up()
+  }
+
+  point_to(tab, a)
+  tab.pointer_down()
+  point_to(tab, b)
+  expect tab.texts(css(".outlook")) == ["Splits a loop"]
+  tab.pointer_up()
+  while orders(tab) > 0 { wait(200ms) }
+  expect [tag(tab, a), tag(tab, b)] == [c.first_bytes(1), "✓"]
+  expect tab.texts(css(".loop .members")) == ["{a} → {c} ↺"]
+  expect tab.texts(css(".reunited")) == ["1 of 7"]
+}
+
+test "a careless bump joins two loops, as the aim warned" {
+  tab = begin(:dawn)
+  for name in names(tab) { playing.tap(tab, name) }
+  wait(36s)
+  everyone = names(tab)
+  for name in everyone[3..] { playing.tap(tab, name) }
+  expect tab.count(css(".loop")) == 2
+
+  playing.tap(tab, everyone[0])
+  for name in everyone[3..] {
+    point_to(tab, name)
+    if tab.texts(css(".outlook")) == ["Joins two loops"] {
+      bump(tab, everyone[0], name)
+      break
+    }
+  }
+
+  expect tab.count(css(".loop")) == 1 and tab.count(css(".thread:not(.loose)")) == 7
+}
+
+test "a drag that's brought back, or ended by Escape, neither nudges nor peeks" {
+  tab = begin(:dawn)
+  [a, b, _] = names(tab) else panic("three start")
+  point_to(tab, a)
+  tab.pointer_down()
+  point_to(tab, b)
+  expect tab.texts(css(".outlook")) == ["Anyone's guess"]
+  if each(true, false) { tab.press("escape") } else { point_to(tab, a) }
+  tab.pointer_up()
+  expect orders(tab) == 0 and not is_aiming(tab)
+  expect tab.name_of(css(".peeks")) == "4 left"
+}
+
+test "a second finger can't take over a drag, and a canceled touch sends nobody" {
+  tab = begin(:dawn)
+  (x, y) = feet(tab, names(tab)[0])
+  tab.finger_down(css(".concourse"), x, y)
+  tab.finger_move(css(".concourse"), 480.0, 160.0)
+  tab.finger_down(css(".concourse"), 20.0, 20.0, finger: 2)
+  tab.finger_up(finger: 2)
+  expect is_aiming(tab) and orders(tab) == 0
+  tab.cancel_touch()
+  expect not is_aiming(tab) and orders(tab) == 0
+}
+
+test "time runs at a quarter speed during an aim, and an arrow sends the traveler aside" {
+  tab = begin(:dawn)
+  first = names(tab)[0]
+  playing.tap(tab, first)
+  playing.tap(tab, first)
+  wait(10s)
+  expect tab.texts(css(".countdown"))[0] == "1:18"
+
+  (x, y) = feet(tab, first)
+  (key, goal) = if x < 480.0 { ("right", x + 130.0) } else { ("left", x - 130.0) }
+  tab.press(key)
+  wait(1.2s)
+  expect (feet(tab, first).0 - goal).abs() < 5.0 and feet(tab, first).1 == y
+}
+
+test "an aim ends at a pause, and when the traveler's whistle blows" {
+  tab = begin(:dawn)
+  first_out =
+    tab.texts(css(".name-plate .platform")).find("1") else panic("each train has a passenger")
+  name = names(tab)[first_out]
+  playing.tap(tab, name)
+  playing.tap(tab, name)
+  tab.click("Pause")
+  tab.click("Resume")
+  expect not is_aiming(tab)
+
+  wait(79.6s)
+  playing.tap(tab, name)
+  expect is_aiming(tab)
+  wait(3s)
+  expect not is_aiming(tab)
+}

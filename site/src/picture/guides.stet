@@ -1,0 +1,48 @@
+// The marks that help with steering: where nudged travelers are headed, and what an aim would do.
+import ../controls
+import ../game
+import ../rules/aim
+import ../rules/vector { Vector }
+import ./bubble { Bubble }
+import ./svg
+
+pub view Paths() {
+  for who in game.station.in_sight() {
+    if game.station.walker(who).plan is :nudged(target) {
+      <g class="order">
+        <Route from={game.station.seen_at(who)} to={aim.end_of(game.station, target)}/>
+      </g>
+    }
+  }
+  if controls.aiming is some(who) {
+    <g class="aim">
+      <ellipse transform={svg.translate(game.station.seen_at(who))} rx="36" ry="17"/>
+      if controls.target is some(target) {
+        <Route from={game.station.seen_at(who)} to={aim.end_of(game.station, target)}/>
+      }
+    </g>
+  }
+}
+
+view Route(from: Vector, to: Vector) {
+  <path d="M {svg.point(from)} L {svg.point(to)}"/>
+  <ellipse transform={svg.translate(to)} rx="30" ry="14"/>
+}
+
+pub view Outlook() {
+  if controls.aiming is some(who) and controls.target is some(target) {
+    <g class="outlook">
+      match aim.forecast(game.station, who, target) {
+        :clear => {}
+        :blocked(other) => <Bubble
+          who={other}
+          text="{game.station.name(other)} is in the way"
+          tone={:bad}
+        />
+        :bump(other, :splits) => <Bubble who={other} text="Splits a loop" tone={:good}/>
+        :bump(other, :joins) => <Bubble who={other} text="Joins two loops" tone={:bad}/>
+        :bump(other, :unsure) => <Bubble who={other} text="Anyone's guess" tone={:plain}/>
+      }
+    </g>
+  }
+}
