@@ -1,6 +1,7 @@
 // Everyone Has the Wrong Bag: a game of steering travelers into each other.
 import ./game
 import ./keyboard
+import ./panels/announcer { Announcer }
 import ./panels/departures { Departures }
 import ./panels/desk { Desk }
 import ./panels/menu { PauseMenu, ShiftMenu }
@@ -18,6 +19,7 @@ view Game() {
     <div class="stage">
       <Departures/>
       <Concourse/>
+      <Announcer/>
     </div>
     <aside>
       <h1>"Everyone Has the " <em>"Wrong Bag"</em></h1>

@@ -1,4 +1,5 @@
 // The shift that's on screen, and the loop that runs it.
+import ./commentary
 import ./controls
 import ./rules/demo
 import ./rules/shift { Shift }
@@ -17,11 +18,13 @@ pub live threads = tangle.threads(@station)
 pub fn start(shift: Shift) {
   @station = Station(shift, Random.below(1 << 30))
   @phase = :playing
+  commentary.reset("{shift.title}. {shift.summary}")
 }
 
 pub fn quit() {
   @station = demo.opening()
   @phase = :choosing
+  commentary.reset("")
 }
 
 pub fn pause() {
@@ -32,7 +35,10 @@ pub fn resume() {
   if @phase == :paused { @phase = :playing }
 }
 
-pub fn peek(who: Int) { _ = @station.peek(who) }
+pub fn peek(who: Int) {
+  _ = @station.peek(who)
+  commentary.report_peek(who)
+}
 
 pub fn can_nudge(who: Int) -> Bool { @phase == :playing and @station.can_nudge(who) }
 
@@ -54,7 +60,7 @@ task run_frames {
 }
 
 fn advance(elapsed: Duration) {
-  _ = @station.advance(station_time(elapsed))
+  for event in @station.advance(station_time(elapsed)) { commentary.report(event) }
   if @station.is_over() { quit() }
 }
 

@@ -1,9 +1,11 @@
 // The whole picture, from the back wall forward.
+import ../commentary
 import ../controls
 import ../game
 import ../rules/hall
 import ../rules/tangle
 import ../rules/timetable { last_call }
+import ./bubble { Bubble }
 import ./figure { Figure }
 import ./guides
 import ./scenery
@@ -32,6 +34,11 @@ pub view Concourse() {
     for who in @back_to_front { <Traveler who={who}/> }
     for who in game.station.in_sight() { <NamePlate who={who}/> }
     <scenery.Steam/>
+    <g class="remarks" aria-hidden="true">
+      for remark in commentary.current_remarks {
+        <Bubble who={remark.who} text={remark.text} tone={remark.tone}/>
+      }
+    </g>
     <guides.Outlook/>
   </svg>
 }

@@ -1,0 +1,37 @@
+import test_tabs { css, wait }
+import ./playing { begin, bump, names, tap }
+
+with test_tabs
+
+test "a peek is read out, and its bubble soon goes" {
+  tab = begin(:dawn)
+  [a, b, _] = names(tab) else panic("three start")
+  tap(tab, a)
+  expect tab.texts(css(".news")) == ["{a} has {b}'s bag."]
+  expect tab.texts(css(".remarks .bubble")) == ["It's {b}'s!"]
+  wait(2s)
+  expect tab.count(css(".remarks .bubble")) == 0
+}
+
+test "a lucky blind bump isn't given away until its tag is read" {
+  tab = begin(:dawn)
+  [a, b, _] = names(tab) else panic("three start")
+  bump(tab, a, b)
+  expect tab.texts(css(".news")) == ["{a} bumped into {b}. They swapped bags."]
+  expect tab.texts(css(".tag")) == ["?", "?", "?"] and tab.texts(css(".reunited")) == ["0 of 7"]
+
+  tap(tab, b)
+  expect tab.texts(css(".news")) == ["{b} has the right bag."]
+  expect tab.texts(css(".reunited")) == ["1 of 7"]
+}
+
+test "a refused peek says why, and nothing that was said carries over to a new shift" {
+  tab = begin(:evening)
+  for name in names(tab)[5..] { tap(tab, name) }
+  expect tab.has_text(css(".news"), "You're out of peeks.")
+
+  tab.click("Pause")
+  tab.click("Start over")
+  expect tab.count(css(".remarks .bubble")) == 0
+  expect tab.texts(css(".news")) == ["Rush Hour. All of it, all at once."]
+}

@@ -1,0 +1,28 @@
+// The two lines below the concourse: what just happened, and what to do next.
+import icons { Icon }
+import ../commentary
+import ../controls
+import ../game
+
+pub view Announcer() {
+  <div class="announcer">
+    <p class="news" role="status">
+      <Icon name={icons.megaphone}/>
+      if game.phase == :choosing {
+        "A bump within a loop of thread splits it. A bump between two loops joins them."
+      } else {
+        {commentary.announcement}
+      }
+    </p>
+    <p class="prompt" role="status"><Icon name={icons.pointer}/>{prompt()}</p>
+  </div>
+}
+
+fn prompt() -> Text {
+  if controls.aiming is some(who) {
+    name = game.station.name(who)
+    return "Send {name} to a traveler or a spot on the floor, or back to {name} to cancel."
+  }
+
+  "Tap a traveler to peek at their tag. Drag one into another to swap their bags."
+}
