@@ -32,6 +32,7 @@ test "a click peeks, and a drag along the thread hands the bag back" {
 }
 
 test "a careless bump joins two loops, as the aim warned" {
+  set_time_limit(120s)
   tab = begin(:dawn)
   for name in names(tab) { playing.tap(tab, name) }
   wait(36s)

@@ -1,6 +1,7 @@
 // The shift that's on screen, and the loop that runs it.
 import ./commentary
 import ./controls
+import ./rules/advice { Advice }
 import ./rules/demo
 import ./rules/shift { Shift }
 import ./rules/station { Station }
@@ -15,9 +16,18 @@ pub var phase = Phase.choosing
 pub var station = demo.opening()
 pub live threads = tangle.threads(@station)
 
+pub var is_hinting = false
+
+pub live hint: Advice? = if @is_hinting and @phase == :playing {
+  advice.for_station(@station)
+} else {
+  none
+}
+
 pub fn start(shift: Shift) {
   @station = Station(shift, Random.below(1 << 30))
   @phase = :playing
+  @is_hinting = shift == :dawn  // The hints are how the first shift teaches the game.
   commentary.reset("{shift.title}. {shift.summary}")
 }
 
@@ -45,6 +55,8 @@ pub fn can_nudge(who: Int) -> Bool { @phase == :playing and @station.can_nudge(w
 pub fn nudge(who: Int, target: Target) { @station.nudge(who, target) }
 
 pub fn toggle_door(platform: Platform) { @station.toggle_door(platform) }
+
+pub fn toggle_hint() { @is_hinting = not @is_hinting }
 
 task run_frames {
   run while @phase is :choosing | :playing

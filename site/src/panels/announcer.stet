@@ -24,5 +24,14 @@ fn prompt() -> Text {
     return "Send {name} to a traveler or a spot on the floor, or back to {name} to cancel."
   }
 
-  "Tap a traveler to peek at their tag. Drag one into another to swap their bags."
+  match game.hint {
+    none => "Tap a traveler to peek at their tag. Drag one into another to swap their bags."
+    some(:wait) => "There's nothing to untangle just now."
+    some(:peek(who)) => "Tap {game.station.name(who)} to peek at the tag, and follow the thread until it makes a loop."
+    some(:bump(mover, urgent)) => {
+      pair = "{game.station.name(mover)} into {game.station.name(urgent)}"
+      platform = game.station.walker(urgent).platform.number()
+      "Drag {pair} to split the known loop that departs first, from platform {platform}."
+    }
+  }
 }

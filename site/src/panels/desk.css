@@ -15,6 +15,7 @@ dd { margin: 0; font: 700 1.5rem/2rem var(--font-heading); font-variant-numeric:
 
 .buttons { display: flex; gap: 0.4rem }
 .buttons button:not(.icon) { flex: 1; padding-inline: 0.5rem }
+.buttons [aria-pressed=true] { background: var(--brass); color: var(--ink) }
 
 /* The list scrolls, so that the stage doesn't move as it grows. */
 .mix-ups { flex: 1 0 9rem; contain: size; overflow: auto; padding: 0.8rem 0.9rem; border-radius: 8px; background: var(--cream); color: var(--ink) }

@@ -24,6 +24,9 @@ pub view Desk() {
     </div>
   </dl>
   <div class="buttons">
+    <button aria-pressed={game.is_hinting} on.click={game.toggle_hint()}>
+      <Icon name={icons.lightbulb}/>"Hint"
+    </button>
     <button on.click={game.pause()}><Icon name={icons.pause}/>"Pause"</button>
   </div>
   <MixUps/>

@@ -1,4 +1,4 @@
-// The marks that help with steering: where nudged travelers are headed, and what an aim would do.
+// The marks that help with steering: where travelers were sent, the hint, and what an aim would do.
 import ../controls
 import ../game
 import ../rules/aim
@@ -14,9 +14,19 @@ pub view Paths() {
       </g>
     }
   }
+  <g class="hint">
+    match game.hint {
+      some(:bump(mover, urgent)) => {
+        <Ring at={game.station.seen_at(mover)}/>
+        <Route from={game.station.seen_at(mover)} to={game.station.seen_at(urgent)}/>
+      }
+      some(:peek(who)) => <Ring at={game.station.seen_at(who)}/>
+      else => {}
+    }
+  </g>
   if controls.aiming is some(who) {
     <g class="aim">
-      <ellipse transform={svg.translate(game.station.seen_at(who))} rx="36" ry="17"/>
+      <Ring at={game.station.seen_at(who)}/>
       if controls.target is some(target) {
         <Route from={game.station.seen_at(who)} to={aim.end_of(game.station, target)}/>
       }
@@ -26,7 +36,11 @@ pub view Paths() {
 
 view Route(from: Vector, to: Vector) {
   <path d="M {svg.point(from)} L {svg.point(to)}"/>
-  <ellipse transform={svg.translate(to)} rx="30" ry="14"/>
+  <Ring at={to}/>
+}
+
+view Ring(at: Vector) {
+  <g transform={svg.translate(at)}><ellipse rx="40" ry="19"/></g>
 }
 
 pub view Outlook() {
