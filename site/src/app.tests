@@ -42,3 +42,13 @@ test "new passengers arrive, each with one suitcase" {
   wait(31s)
   expect tab.count(css(".traveler")) == 7 and tab.count(css(".traveler .suitcase")) == 7
 }
+
+test "Hurry runs the clock five times as fast, until someone new arrives" {
+  tab = begin(:dawn)
+  tab.click("Hurry")
+  wait(4.3s)
+  expect tab.texts(css(".arrivals")) == ["0:09"]
+  wait(5s)
+  expect tab.texts(css(".arrivals")) == ["None"]
+  expect tab.texts(css(".countdown"))[0] == "0:47"
+}

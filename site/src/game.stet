@@ -16,6 +16,7 @@ pub var phase = Phase.choosing
 pub var station = demo.opening()
 pub live threads = tangle.threads(@station)
 
+pub var is_hurrying = false
 pub var is_hinting = false
 
 pub live hint: Advice? = if @is_hinting and @phase == :playing {
@@ -27,6 +28,7 @@ pub live hint: Advice? = if @is_hinting and @phase == :playing {
 pub fn start(shift: Shift) {
   @station = Station(shift, Random.below(1 << 30))
   @phase = :playing
+  @is_hurrying = false
   @is_hinting = shift == :dawn  // The hints are how the first shift teaches the game.
   commentary.reset("{shift.title}. {shift.summary}")
 }
@@ -58,6 +60,8 @@ pub fn toggle_door(platform: Platform) { @station.toggle_door(platform) }
 
 pub fn toggle_hint() { @is_hinting = not @is_hinting }
 
+pub fn toggle_hurry() { @is_hurrying = not @is_hurrying }
+
 task run_frames {
   run while @phase is :choosing | :playing
 
@@ -72,14 +76,20 @@ task run_frames {
 }
 
 fn advance(elapsed: Duration) {
-  for event in @station.advance(station_time(elapsed)) { commentary.report(event) }
+  for event in @station.advance(station_time(elapsed)) {
+    commentary.report(event)
+    if event is :arrival(_) { @is_hurrying = false }
+  }
+
   if @station.is_over() { quit() }
 }
 
-// Time slows while the player takes aim.
+// Time slows while the player takes aim, and flies when there's nothing to do.
 fn station_time(elapsed: Duration) -> Duration {
   if controls.aiming is not none { return elapsed / 4 }
-  elapsed
+  if @phase == :choosing { return elapsed }
+  if @station.is_deserted() { return elapsed * 10 }
+  if @is_hurrying { elapsed * 5 } else { elapsed }
 }
 
 task play_demo {

@@ -5,7 +5,7 @@ import ./game
 import ./rules/timetable { Platform }
 import ./rules/vector { Vector }
 
-type Action = tap(Int) | pick(Int) | step(Vector) | door(Platform) | hint | cancel | pause
+type Action = tap(Int) | pick(Int) | step(Vector) | door(Platform) | hint | hurry | cancel | pause
 
 const while_aiming: List<Command<Action>> = [
   Command { id: Action.cancel, label: "Let go", keys: "escape" },
@@ -17,6 +17,7 @@ const while_aiming: List<Command<Action>> = [
 
 const at_any_time: List<Command<Action>> = [
   Command { id: Action.hint, label: "Show or hide the hint", keys: "?" },
+  Command { id: Action.hurry, label: "Hurry the clock", keys: "." },
   Command { id: Action.pause, label: "Pause", keys: "escape" },
 ]
 
@@ -52,6 +53,7 @@ pub fn press(event: KeyEvent) {
     :step(direction) => controls.step_aside(direction)
     :door(platform) => game.toggle_door(platform)
     :hint => game.toggle_hint()
+    :hurry => game.toggle_hurry()
     :cancel => controls.cancel()
     :pause => game.pause()
   }

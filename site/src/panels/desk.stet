@@ -27,6 +27,9 @@ pub view Desk() {
     <button aria-pressed={game.is_hinting} on.click={game.toggle_hint()}>
       <Icon name={icons.lightbulb}/>"Hint"
     </button>
+    <button aria-pressed={game.is_hurrying} on.click={game.toggle_hurry()}>
+      <Icon name={icons.fast_forward}/>"Hurry"
+    </button>
     <button on.click={game.pause()}><Icon name={icons.pause}/>"Pause"</button>
   </div>
   <MixUps/>

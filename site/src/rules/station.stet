@@ -95,9 +95,9 @@ pub fn Station.has_left(self, platform: Platform) -> Bool {
     and not @crowd.walkers.any(walker => walker.is_here() and walker.platform == platform)
 }
 
-pub fn Station.is_over(self) -> Bool {
-  @waves_due.is_empty() and not @crowd.walkers.any(walker => walker.is_here())
-}
+pub fn Station.is_deserted(self) -> Bool { not @crowd.walkers.any(walker => walker.is_here()) }
+
+pub fn Station.is_over(self) -> Bool { @waves_due.is_empty() and @is_deserted() }
 
 // The owner of the bag that each traveler went off with. This is the page's only way to the real
 // bags, and it tells nothing while anyone is left.
