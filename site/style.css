@@ -16,7 +16,7 @@
   --good: #177245;
 }
 
-body { background: var(--night); color: var(--cream) }
+body, main { background: var(--night); color: var(--cream) }
 h1, h2 { font-family: var(--font-heading) }
 h1 { font-size: 1.7rem; line-height: 1; font-weight: 400 }
 h1 em { display: block; color: var(--brass); font-size: 1.95em; font-weight: 700 }
@@ -29,8 +29,6 @@ h1 em { display: block; color: var(--brass); font-size: 1.95em; font-weight: 700
   place-content: center;
   min-height: 100dvh;
   padding: 1rem 1.25rem;
-  background: var(--night);
-  color: var(--cream);
 }
 
 .stage {
@@ -54,5 +52,5 @@ dialog { background: var(--panel); color: var(--cream) }
 }
 
 @media (prefers-reduced-motion: reduce) {
-  .game * { animation: none !important; transition: none !important }
+  main * { animation: none !important; transition: none !important }
 }

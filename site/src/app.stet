@@ -1,6 +1,8 @@
 // Everyone Has the Wrong Bag: a game of steering travelers into each other.
 import ./game
 import ./keyboard
+import ./montage/endings
+import ./montage/montage { Montage }
 import ./panels/announcer { Announcer }
 import ./panels/departures { Departures }
 import ./panels/desk { Desk }
@@ -9,7 +11,7 @@ import ./picture/concourse { Concourse }
 
 view Page() {
   <main class="dark" on.keydown={keyboard.press(event)}>
-    <Game/>
+    if game.phase == :finished { <Montage all={endings.of(game.station)}/> } else { <Game/> }
     if game.phase == :paused { <PauseMenu/> }
   </main>
 }

@@ -10,7 +10,7 @@ import ./rules/timetable { Platform }
 import ./rules/walker { Target }
 
 // While the player is choosing a shift, the concourse plays by itself.
-pub type Phase = choosing | playing | paused
+pub type Phase = choosing | playing | paused | finished
 
 pub var phase = Phase.choosing
 pub var station = demo.opening()
@@ -81,7 +81,8 @@ fn advance(elapsed: Duration) {
     if event is :arrival(_) { @is_hurrying = false }
   }
 
-  if @station.is_over() { quit() }
+  if not @station.is_over() { return }
+  if @phase == :choosing { quit() } else { @phase = :finished }
 }
 
 // Time slows while the player takes aim, and flies when there's nothing to do.

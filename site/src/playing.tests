@@ -1,5 +1,5 @@
 // Helpers for the page tests, which know only what the page shows.
-import test_tabs { BrowserTab, becomes_true, css, open_tab }
+import test_tabs { BrowserTab, becomes_true, css, open_tab, wait }
 import ./rules/shift { Shift }
 
 pub fn begin(shift: Shift) -> BrowserTab {
@@ -33,4 +33,26 @@ pub fn bump(tab: BrowserTab, mover: Str, other: Str) {
   tab.press("shift+{mover.first_bytes(1).lower_ascii()}")
   tap(tab, other)
   expect becomes_true(8s, () => tab.count(css(".order")) == 0)
+}
+
+fn is_finished(tab: BrowserTab) -> Bool { tab.count(css(".montage")) == 1 }
+
+pub fn follow_hints(tab: BrowserTab) {
+  while not is_finished(tab) {
+    prompt = tab.texts(css(".prompt"))[0]
+    match prompt.split(' ').list() {
+      ["Tap", name, ..] => tap(tab, name)
+      ["Drag", mover, "into", other, ..] => bump(tab, mover, other)
+      else => {}
+    }
+
+    wait(1s)
+  }
+}
+
+pub fn hurry_to_the_end(tab: BrowserTab) {
+  while not is_finished(tab) {
+    if tab.attribute("Hurry", "aria-pressed") != "true" { tab.click("Hurry") }
+    wait(2s)
+  }
 }
