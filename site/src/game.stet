@@ -1,6 +1,7 @@
 // The shift that's on screen, and the loop that runs it.
 import ./commentary
 import ./controls
+import ./montage/endings
 import ./rules/advice { Advice }
 import ./rules/demo
 import ./rules/shift { Shift }
@@ -8,6 +9,7 @@ import ./rules/station { Station }
 import ./rules/tangle
 import ./rules/timetable { Platform }
 import ./rules/walker { Target }
+import ./saved
 
 // While the player is choosing a shift, the concourse plays by itself.
 pub type Phase = choosing | playing | paused | finished
@@ -82,7 +84,12 @@ fn advance(elapsed: Duration) {
   }
 
   if not @station.is_over() { return }
-  if @phase == :choosing { quit() } else { @phase = :finished }
+  if @phase == :choosing { quit() } else { finish() }
+}
+
+fn finish() {
+  @phase = :finished
+  saved.record(@station.shift, u8(endings.score(endings.of(@station))))
 }
 
 // Time slows while the player takes aim, and flies when there's nothing to do.

@@ -33,6 +33,8 @@ pub fn Ending.punchline(self) -> Text {
   if @is_right() { story.if_right } else { story.if_wrong }
 }
 
+pub fn score(all: [Ending]) -> Int { all.count(ending => ending.is_right()) }
+
 // Half of the bags earn one star, three quarters earn two, and only all of them earn three.
 pub fn stars(right: Int, total: Int) -> Int {
   [2, 3, 4].count(quarters => right * 4 >= total * quarters)

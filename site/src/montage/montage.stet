@@ -29,7 +29,7 @@ pub view Montage(all: List<Ending>) {
   }
 
   <div class="montage">
-    <Verdict right={all.count(ending => ending.is_right())} total={all.size}/>
+    <Verdict right={endings.score(all)} total={all.size}/>
     <section id="projector" class="projector" aria-label="Postcards">
       if all.get(@shown) is some(ending) { <Postcard key={@shown} ending={ending}/> }
       <div class="row">

@@ -1,7 +1,10 @@
 // Choosing a shift, and taking a break from one.
 import widgets/dialog { Dialog }
 import ../game
+import ../montage/endings
 import ../rules/shift { Shift }
+import ../saved
+import ./stars { Stars }
 
 pub view ShiftMenu() {
   <p class="pitch">
@@ -19,7 +22,14 @@ view Ticket(shift: Shift) {
     <span class="details">
       <strong>{shift.title}</strong>
       <span>{shift.summary}</span>
-      <span class="record">"{shift.headcount()} travelers"</span>
+      <span class="record">
+        if saved.best(shift) is some(best) {
+          <Stars earned={endings.stars(best, shift.headcount())}/>
+          " Best: {best} of {shift.headcount()}"
+        } else {
+          "{shift.headcount()} travelers"
+        }
+      </span>
     </span>
   </button>
 }
