@@ -10,6 +10,7 @@ import ./rules/tangle
 import ./rules/timetable { Platform }
 import ./rules/walker { Target }
 import ./saved
+import ./sound
 
 // While the player is choosing a shift, the concourse plays by itself.
 pub type Phase = choosing | playing | paused | finished
@@ -50,7 +51,7 @@ pub fn resume() {
 }
 
 pub fn peek(who: Int) {
-  _ = @station.peek(who)
+  if @station.peek(who) { sound.peek() }
   commentary.report_peek(who)
 }
 
@@ -80,6 +81,7 @@ task run_frames {
 fn advance(elapsed: Duration) {
   for event in @station.advance(station_time(elapsed)) {
     commentary.report(event)
+    if @phase == :playing { sound.announce(event) }
     if event is :arrival(_) { @is_hurrying = false }
   }
 

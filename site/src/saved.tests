@@ -21,3 +21,11 @@ test "scores that can't be read are ignored" {
   tab.reload()
   expect tab.texts(css(".record"))[0] == "7 travelers"
 }
+
+test "the sound stays off after a reload" {
+  tab = begin(:dawn)
+  tab.click("Mute")
+  tab.reload()
+  tab.click(css("[data-shift=noon]"))
+  expect tab.is_visible("Unmute")
+}

@@ -3,6 +3,7 @@ import icons { Icon }
 import ../game
 import ../rules/station { most_peeks, peek_recovery }
 import ../rules/tangle
+import ../saved
 import ../words
 
 pub view Desk() {
@@ -31,6 +32,13 @@ pub view Desk() {
       <Icon name={icons.fast_forward}/>"Hurry"
     </button>
     <button on.click={game.pause()}><Icon name={icons.pause}/>"Pause"</button>
+    <button
+      class="icon"
+      aria-label={if saved.is_muted { "Unmute" } else { "Mute" }}
+      on.click={saved.toggle_sound()}
+    >
+      <Icon name={if saved.is_muted { icons.volume_x } else { icons.volume_2 }}/>
+    </button>
   </div>
   <MixUps/>
 }
