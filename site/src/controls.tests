@@ -12,7 +12,7 @@ fn is_aiming(tab: BrowserTab) -> Bool { tab.count(css(".aim")) == 1 }
 fn orders(tab: BrowserTab) -> Int { tab.count(css(".order")) }
 
 test "a click peeks, and a drag along the thread hands the bag back" {
-  tab = begin(:dawn)
+  tab = begin(:dawn, with_sound: true)
   [a, b, c] = names(tab) else panic("three start")
   for name in [a, b, c] {
     point_to(tab, name)

@@ -2,10 +2,12 @@
 import test_tabs { BrowserTab, becomes_true, css, open_tab, wait }
 import ./rules/shift { Shift }
 
-pub fn begin(shift: Shift) -> BrowserTab {
+// Sound needs a real browser, which is slower, so a test has to ask for it.
+pub fn begin(shift: Shift, with_sound: Bool = false) -> BrowserTab {
   tab = open_tab("/")
   tab.set_frame_rate(5)
   tab.click(css("[data-shift={shift.name}]"))
+  if not with_sound { tab.click("Mute") }
   tab
 }
 

@@ -23,7 +23,7 @@ test "scores that can't be read are ignored" {
 }
 
 test "the sound stays off after a reload" {
-  tab = begin(:dawn)
+  tab = begin(:dawn, with_sound: true)
   tab.click("Mute")
   tab.reload()
   tab.click(css("[data-shift=noon]"))
