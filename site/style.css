@@ -41,11 +41,17 @@ h1 em { display: block; color: var(--brass); font-size: 1.95em; font-weight: 700
   box-shadow: 0 18px 50px #0008;
 }
 
+button:where(:not(.plain, .primary)) { background: #26504a; color: var(--cream) }
+button:where(:not(.plain, .primary):hover) { background: #32665e }
 dialog { background: var(--panel); color: var(--cream) }
 
 .game > aside { display: flex; flex-direction: column; gap: 1rem }
 
-@media (max-width: 860px) {
+@media (max-height: 480px) {
+  .game { grid-template-columns: minmax(0, calc((100dvh - 6.5rem) * 960 / 620)) 19rem; padding: 0.5rem }
+}
+
+@media (max-width: 620px), (max-width: 1024px) and (orientation: portrait) {
   .game { grid-template-columns: minmax(0, 1fr); align-content: start; gap: 0.75rem; padding: 0 0 1rem }
   .stage { border-width: 0 0 2px; border-radius: 0 }
   .game > aside { padding-inline: 0.75rem }

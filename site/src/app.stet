@@ -18,7 +18,7 @@ view Page() {
 
 view Game() {
   <div class="game">
-    <div class="stage">
+    <div id="stage" class="stage">
       <Departures/>
       <Concourse/>
       <Announcer/>

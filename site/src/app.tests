@@ -52,3 +52,21 @@ test "Hurry runs the clock five times as fast, until someone new arrives" {
   expect tab.texts(css(".arrivals")) == ["None"]
   expect tab.texts(css(".countdown"))[0] == "0:47"
 }
+
+test "the keys that the pause menu lists hold a door and hurry the clock" {
+  tab = begin(:evening)
+  tab.press(".")
+  wait(3s)
+  tab.press("1")
+  expect tab.attribute("Hold door 1", "aria-pressed") == "true"
+}
+
+test "a shift fits a phone, and all of its stage is in view however it's held" {
+  tab = open_tab("/")
+  (width, height) = each((360, 640), (844, 390), (1280, 640))
+  tab.resize(width, height)
+  tab.click(css("[data-shift=evening]"))
+  expect not tab.overflows_horizontally(css("html"))
+  (board, concourse) = (tab.bounding_box(css(".departures")), tab.bounding_box(css(".concourse")))
+  expect board.y >= 0.0 and concourse.y + concourse.height <= F64(height)
+}

@@ -34,6 +34,7 @@ pub fn start(shift: Shift) {
   @is_hurrying = false
   @is_hinting = shift == :dawn  // The hints are how the first shift teaches the game.
   commentary.reset("{shift.title}. {shift.summary}")
+  Window.scroll_to("stage")  // On a phone, the menu was below it.
 }
 
 pub fn quit() {

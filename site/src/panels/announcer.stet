@@ -19,6 +19,10 @@ pub view Announcer() {
 }
 
 fn prompt() -> Text {
+  if game.phase == :choosing {
+    return "The head porter is showing off. Pick a ticket to work a shift yourself."
+  }
+
   if controls.aiming is some(who) {
     name = game.station.name(who)
     return "Send {name} to a traveler or a spot on the floor, or back to {name} to cancel."

@@ -5,6 +5,7 @@ import ../rules/station { most_peeks, peek_recovery }
 import ../rules/tangle
 import ../saved
 import ../words
+import ./guide { Handbook }
 
 pub view Desk() {
   <dl class="tallies">
@@ -41,6 +42,7 @@ pub view Desk() {
     </button>
   </div>
   <MixUps/>
+  <Handbook/>
 }
 
 // Each tag fills up as its peek comes back.

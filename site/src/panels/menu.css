@@ -34,3 +34,5 @@
 .details { display: grid; align-content: center; gap: 0.15rem; padding: 0.55rem 0.8rem; font-size: 0.85rem; line-height: 1.25 }
 .details strong { font: 700 1.2rem var(--font-heading) }
 .record { color: #74591f; font-weight: 700 }
+
+h2 { font-size: 1.8rem }

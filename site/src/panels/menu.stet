@@ -4,6 +4,7 @@ import ../game
 import ../montage/endings
 import ../rules/shift { Shift }
 import ../saved
+import ./guide { Keys }
 import ./stars { Stars }
 
 pub view ShiftMenu() {
@@ -44,6 +45,7 @@ pub view PauseMenu() {
         <button on.click={game.start(game.station.shift)}>"Start over"</button>
         <button on.click={game.quit()}>"All shifts"</button>
       </div>
+      <Keys/>
     </div>
   </Dialog>
 }

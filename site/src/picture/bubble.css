@@ -6,6 +6,6 @@ text { fill: var(--ink); stroke: none; font-size: 15px; font-weight: 700; text-a
 
 @keyframes pop { from { scale: 0.4; opacity: 0 } }
 
-@media (max-width: 600px) {
+@container (max-width: 600px) {
   .bubble { scale: 1.5 }
 }

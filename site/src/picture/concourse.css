@@ -1,4 +1,5 @@
-.concourse { display: block; width: 100%; user-select: none; touch-action: none }
+.concourse { display: block; width: 100%; user-select: none }
+.playing { touch-action: none }
 .pointing { cursor: pointer }
 .aiming { cursor: crosshair }
 .shadow { fill: #3a2a1426 }
@@ -17,7 +18,7 @@
 .unread text { fill: #665643 }
 .own path { fill: var(--good) }
 
-@media (max-width: 600px) {
+@container (max-width: 600px) {
   .name-plate { transform: translateY(-12px) scale(1.7) }
   .tag { scale: 1.5 }
 }

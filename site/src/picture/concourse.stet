@@ -17,6 +17,7 @@ pub view Concourse() {
 
   <svg
     class="concourse"
+    class.playing={game.phase == :playing}
     class.pointing={game.phase == :playing and controls.target is some(:person(_))}
     class.aiming={controls.aiming is not none}
     viewBox="0 0 {hall.width} {hall.height}"
@@ -31,9 +32,9 @@ pub view Concourse() {
     <scenery.Hall/>
     <Threads/>
     <guides.Paths/>
+    <scenery.Steam/>
     for who in @back_to_front { <Traveler who={who}/> }
     for who in game.station.in_sight() { <NamePlate who={who}/> }
-    <scenery.Steam/>
     <g class="remarks" aria-hidden="true">
       for remark in commentary.current_remarks {
         <Bubble who={remark.who} text={remark.text} tone={remark.tone}/>

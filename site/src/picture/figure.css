@@ -1,5 +1,6 @@
 path { stroke-linecap: round; stroke-linejoin: round }
 .leg { fill: none; stroke: var(--ink); stroke-width: 4.5; transform-origin: 0 -16px }
+.sleeve { stroke-width: 6 }
 .collar { fill: none; stroke: var(--cream); stroke-width: 2.5 }
 .eyes { stroke: #1c1512; stroke-width: 2.6 }
 .mouth { fill: none; stroke: #1c1512; stroke-width: 1.3 }

@@ -13,6 +13,7 @@ type Hat = bowler | bun | cap | top_hat | bobble | sun_hat | curls | beret
 pub view Figure(character: Character, is_happy: Bool, is_reading: Bool = false) {
   live number = Int(character)
   live coat = coats[@number % coats.size]
+  live skin = skins[@number % skins.size]
 
   <g class="figure">
     <path class="leg" d="M -4 -16 V -2 h 3"/>
@@ -20,7 +21,9 @@ pub view Figure(character: Character, is_happy: Bool, is_reading: Bool = false) 
     <g class="torso">
       <path fill={@coat} d="M -13 -13 L -10 -35 Q 0 -45 10 -35 L 13 -13 Q 0 -9 -13 -13"/>
       <path class="collar" d="M -7 -38 Q 1 -32 8 -38 M 4 -29 v 0.1 M 4.5 -22 v 0.1"/>
-      <circle fill={skins[@number % skins.size]} cy="-49" r="12"/>
+      <path class="sleeve" stroke={@coat} d="M -8 -34 L -15 -26"/>
+      <circle fill={@skin} cx="-16" cy="-24" r="3"/>
+      <circle fill={@skin} cy="-49" r="12"/>
       <path class="eyes" d="M 1 -50 v 1 M 8 -50 v 1"/>
       <path
         class="mouth"

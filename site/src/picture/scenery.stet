@@ -117,7 +117,7 @@ view Palm(x: Int) {
   </g>
 }
 
-// The clouds are drawn in front of everyone.
+// Whoever is inside a cloud isn't drawn at all, so the clouds can go behind everyone else.
 pub view Steam() {
   for i, vent in game.station.vents() key i {
     <g transform={svg.translate(vent.center)} aria-hidden="true">
