@@ -121,6 +121,8 @@ pub fn Station.peek(edit self, who: Int) -> Bool {
 }
 
 pub fn Station.nudge(edit self, who: Int, target: Target) {
+  claim identical(@luggage, old @luggage)
+
   if not @can_nudge(who) { return }
   @crowd.walkers[who].plan = match target {
     :spot(spot) => :nudged(:spot(hall.nearest_on_floor(spot)))
@@ -129,9 +131,20 @@ pub fn Station.nudge(edit self, who: Int, target: Target) {
   }
 }
 
-pub fn Station.toggle_door(edit self, platform: Platform) { @timetable.toggle_door(platform) }
+pub fn Station.toggle_door(edit self, platform: Platform) {
+  claim identical(@luggage, old @luggage)
+
+  @timetable.toggle_door(platform)
+}
+
+// Whether every bag that has a thread now had one before.
+pub spec fn reveals_nothing(before: [Int?], after: [Int?]) -> Bool {
+  every thread in after { thread is none or before.has(thread) }
+}
 
 pub fn Station.advance(edit self, elapsed: Duration) -> List<Event> {
+  claim reveals_nothing(old @threads(), @threads())
+
   var events = List<Event>(), left = elapsed
   while left > 0s and not @is_over() {
     events.append(@step(min(left, longest_step)))
@@ -142,6 +155,8 @@ pub fn Station.advance(edit self, elapsed: Duration) -> List<Event> {
 }
 
 fn Station.step(edit self, elapsed: Duration) -> List<Event> {
+  claim reveals_nothing(old @threads(), @threads())
+
   var events = @run_clocks(elapsed)
   if @waves_due.first() is some(wave) and wave.at <= @clock { events.push(@admit_next_wave()) }
   for who in 0..@crowd.walkers.size { @send_to_train(who) }

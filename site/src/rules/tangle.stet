@@ -52,7 +52,7 @@ pub fn threads(station: Station) -> List<Thread> {
   var found = List<Thread>()
   for holder, tag in station.threads() {
     owner = tag else continue
-    on_loop = known.first_where(it => it.members.has(holder))
+    on_loop: read Loop? = known.first_where(it => it.members.has(holder))
     matters = on_loop is not none or [holder, owner].any(who => station.walker(who).is_here())
     if owner == holder or not matters { continue }
 
