@@ -13,7 +13,7 @@ const spare_colors: List<Literal> = [
 
 pub const twine: Literal = "#7b6a55"
 
-// `time_left` is that of the first member to leave, among those who haven't yet.
+// `time_left` is that of the first member to leave, among those whose whistle hasn't blown.
 pub data Loop { members: List<Int>, color: Literal, time_left: Duration }
 
 // A curve from a bag's holder to its owner. One that isn't on a known loop has no color.
@@ -30,8 +30,9 @@ pub data Thread {
 pub fn known_loops(station: Station) -> List<Loop> {
   var found = List<Loop>()
   for members in loops.mix_ups(station.threads()) {
-    present = members.filter(who => station.walker(who).is_here())
-    time_left = present.map(who => station.time_left(who)).min() else continue
+    if not members.any(who => station.walker(who).is_here()) { continue }
+    waiting = members.filter(who => station.can_nudge(who))
+    time_left = waiting.map(who => station.time_left(who)).min() else 0s
     found.push(Loop { members, color: free_color(found, members[0]), time_left })
   }
 

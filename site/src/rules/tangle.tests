@@ -16,3 +16,10 @@ test "a loop is no longer drawn once all of its members have left" {
   _ = station.advance(3m)
   expect threads(station).is_empty() and known_loops(station).is_empty()
 }
+
+test "a loop's time passes over someone who's already running, as the hint does" {
+  var station = Station(:dawn, 1)
+  for who in 0..3 { _ = station.peek(who) }
+  _ = station.advance(80s)
+  expect known_loops(station).map(it => it.time_left) == [15s]
+}
