@@ -1,5 +1,5 @@
 import test_tabs { css, open_tab, wait }
-import ./playing { begin }
+import ./playing { begin, names, tap }
 
 with test_tabs
 
@@ -69,4 +69,31 @@ test "a shift fits a phone, and all of its stage is in view however it's held" {
   expect not tab.overflows_horizontally(css("html"))
   (board, concourse) = (tab.bounding_box(css(".departures")), tab.bounding_box(css(".concourse")))
   expect board.y >= 0.0 and concourse.y + concourse.height <= F64(height)
+}
+
+test "the first screen plays on after its shift ends, and takes no orders" {
+  tab = open_tab("/")
+  tab.set_frame_rate(4)
+  tab.press("escape")
+  wait(2m)
+  expect tab.is_visible("Rush Hour") and tab.count(css(".traveler")) > 0
+  expect tab.texts(css(".record"))[3] == "24 travelers"
+}
+
+test "starting over in the middle of an aim leaves nothing of the larger crowd behind" {
+  tab = begin(:dawn)
+  wait(34s)
+  last = names(tab)[6]
+  tap(tab, last)
+  tap(tab, last)
+  expect tab.count(css(".aim")) == 1
+  tab.click("Pause")
+  tab.click("Start over")
+  wait(1s)
+  expect tab.texts(css(".tag")) == ["?", "?", "?"] and tab.count(css(".aim")) == 0
+}
+
+test "random clicks and keys break nothing" {
+  set_time_limit(120s)
+  begin(:evening).run_random_steps(40)
 }

@@ -1,5 +1,5 @@
 import test_tabs { css, wait }
-import ../playing { begin, names, place, tag, tap }
+import ../playing { begin, feet, names, place, tag, tap }
 
 with test_tabs
 
@@ -63,4 +63,43 @@ test "a tag can't be read during a pause" {
   expect tag(tab, first) == "?"
   tap(tab, first)
   expect tag(tab, first) != "?"
+}
+
+test "whoever the steam hides comes out of it with an unread tag" {
+  tab = begin(:noon)
+  wait(3s)
+
+  // Whoever is nearest to the vent can get there without a bump.
+  first =
+    names(tab).sorted_by(name => (feet(tab, name).0 - 270.0).hypot(feet(tab, name).1 - 410.0))[0]
+  tap(tab, first)
+  tap(tab, first)
+  tab.point_at(css(".concourse"), 270.0, 410.0)
+  tab.pointer_down()
+  tab.pointer_up()
+  wait(2.4s)
+  expect tag(tab, first) != "?" and tab.count(css(".thread")) == 1
+
+  wait(1.6s)
+  expect tab.count(css(".cloud.billowing")) == 1 and not names(tab).has(first)
+  wait(4s)
+  expect tag(tab, first) == "?" and tab.count(css(".thread")) == 0
+}
+
+test "a thread follows someone who left with the wrong bag to their door" {
+  tab = begin(:dawn)
+  everyone = names(tab)
+  at = tab.texts(css(".name-plate .platform")).find("1") else panic("each train has a passenger")
+  for name in everyone { tap(tab, name) }
+  wait(59s)
+  expect tab.count(css(".urgent")) == 0
+  wait(2s)
+  expect tab.texts(css(".urgent .platform")) == ["1", "1"]
+
+  wait(28s)
+  expect tab.has_text(css(".mix-ups"), "{everyone[at]} (gone)")
+  curve = tab.attribute(css("[data-holder={everyone[at]}] .yarn"), "d") else ""
+  expect curve.split(' ').list().filter_map(word => word.to_float()) is [x, y, ..]
+    and 70.0 <= x <= 170.0
+    and y <= 158.0
 }
