@@ -50,6 +50,7 @@ test "a careless bump joins two loops, as the aim warned" {
   }
 
   expect tab.count(css(".loop")) == 1 and tab.count(css(".thread:not(.loose)")) == 7
+  expect tab.has_text(css(".news"), "That joined two loops into one.")
 }
 
 test "a drag that's brought back, or ended by Escape, neither nudges nor peeks" {

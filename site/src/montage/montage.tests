@@ -1,4 +1,4 @@
-import test_tabs { css, wait }
+import test_tabs { BrowserTab, css, wait }
 import ../playing { begin, bump, follow_hints, hurry_to_the_end, names }
 
 with test_tabs
@@ -32,6 +32,10 @@ test "everybody unpacks the bag that they really left with, read or not" {
   }
 }
 
+fn icon_in(tab: BrowserTab, selector: Str) -> Text {
+  tab.attribute(css("{selector} path:first-of-type"), "d") else panic("there's no icon")
+}
+
 test "the postcards go by in turn, until one is chosen" {
   tab = begin(:dawn)
   hurry_to_the_end(tab)
@@ -39,6 +43,7 @@ test "the postcards go by in turn, until one is chosen" {
   for row in [0, 1, 2, 3, 4, 5, 6, 0] {
     expect tab.has_text(css(".setup"), "{listed[row]} went to")
     expect tab.texts(css(".reveal")) == ["{contents[row]}."]
+    expect icon_in(tab, ".prize") == icon_in(tab, ".everybody [aria-pressed=true]")
     wait(5s)
   }
 

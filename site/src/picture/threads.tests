@@ -15,6 +15,12 @@ test "nothing is shown until a peek, and then just that bag's thread" {
   wait(6s)
   curve = tab.attribute(css(".thread.loose .yarn"), "d") else ""
   expect curve.starts_with("M {place(tab, a)} Q") and curve.ends_with(" {place(tab, b)}")
+
+  (from, to) = (feet(tab, a), feet(tab, b))
+  degrees = (to.1 - from.1).atan2(to.0 - from.0) * 57.2958
+  expect (tab.attribute(css(".arrow"), "transform") else "").ends_with(
+    "rotate({degrees.to_fixed(0)})"
+  )
 }
 
 test "each closed loop has a color of its own, and the most urgent is listed first" {

@@ -194,6 +194,9 @@ fn Station.send_to_train(edit self, who: Int) {
 }
 
 fn Station.swap_bags(edit self, collision: Collision) -> Event {
+  claim @luggage.unpack(collision.mover) == old @luggage.unpack(collision.other)
+  claim @luggage.unpack(collision.other) == old @luggage.unpack(collision.mover)
+
   (a, b) = (collision.mover, collision.other)
   effect = loops.effect_of_bump(@threads(), a, b)
   @luggage.bump(a, b)

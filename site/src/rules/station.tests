@@ -142,3 +142,24 @@ test "until a tag is read, nothing that can be seen depends on who has which bag
 
   expect one.unpacked() != other.unpacked()
 }
+
+test "every collision swaps those two bags, and nothing else moves a bag" {
+  var station = Station(:morning, each(0..12))
+  var model: List<Int> = [1, 2, 3, 0, 5, 4, 7, 8, 6, 10, 11, 9]
+  while not station.is_over() {
+    apologies = station.crowd.walkers.map(walker => walker.apology_left)
+    var bumped = Set<Int>()
+    for event in station.advance(20ms) {
+      :bump(a, b, _, _) = event else continue
+      model.swap(a, b)
+      for who in [a, b] { bumped.add(who) }
+    }
+
+    for who in 0..station.crowd.walkers.size { expect station.luggage.unpack(who) == model[who] }
+
+    // An apology only ever runs down, unless a collision starts it afresh.
+    for who, before in apologies {
+      expect bumped.has(who) == (station.walker(who).apology_left > max(before - 20ms, 0s))
+    }
+  }
+}

@@ -23,3 +23,14 @@ test "a loop's time passes over someone who's already running, as the hint does"
   _ = station.advance(80s)
   expect known_loops(station).map(it => it.time_left) == [15s]
 }
+
+test "the most urgent loop comes first, whichever arrived first" {
+  var station = Station(:morning, each(0..20))
+  for who in 0..6 {
+    _ = station.peek(who)
+    _ = station.advance(1s)
+  }
+
+  times = known_loops(station).map(it => it.time_left)
+  expect times == times.sorted()
+}
