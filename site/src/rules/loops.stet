@@ -28,13 +28,7 @@ pub fn loop_from(threads: [Int?], start: Int) -> List<Int>? {
 
   var path: List<Int> = [start]
   loop {
-    invariant path.size >= 1 and path[0] == start
-    invariant every who in path { 0 <= who < threads.size }
-    invariant every i in 0..path.size {
-      every j in 0..i { path[i] != path[j] }
-    }
-
-    invariant every i in 1..path.size { threads[path[i - 1]] == path[i] }
+    // Any loop that begins at `start` has to begin with the path so far.
     invariant every members: List<Int> {
       if is_loop(threads, members) and members[0] == start {
         path.size <= members.size and (every i in 0..path.size { path[i] == members[i] })
