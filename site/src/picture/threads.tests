@@ -105,7 +105,5 @@ test "a thread follows someone who left with the wrong bag to their door" {
   wait(28s)
   expect tab.has_text(css(".mix-ups"), "{everyone[at]} (gone)")
   curve = tab.attribute(css("[data-holder={everyone[at]}] .yarn"), "d") else ""
-  expect curve.split(' ').list().filter_map(word => word.to_float()) is [x, y, ..]
-    and 70.0 <= x <= 170.0
-    and y <= 158.0
+  expect curve.starts_with("M 120.0 132.0 Q")
 }

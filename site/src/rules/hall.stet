@@ -16,6 +16,9 @@ pub fn door(platform: Platform) -> Vector {
   Vector { x: 120.0 + 240.0 * F64(Int(platform)), y: top_left.y }
 }
 
+// Just beyond a door, where the threads of those who went through it are tied off.
+pub fn gate(platform: Platform) -> Vector { door(platform) - Vector { y: 18.0 } }
+
 pub fn nearest_on_floor(point: Vector) -> Vector {
   Vector {
     x: point.x.clamp(top_left.x, bottom_right.x),

@@ -80,6 +80,7 @@ pub fn Station.is_in_sight(self, who: Int) -> Bool {
 
 // Where the player would say that a traveler is. In steam, that's just the middle of the cloud.
 pub fn Station.seen_at(self, who: Int) -> Vector {
+  if not @walker(who).is_here() { return hall.gate(@walker(who).platform) }
   @cloud_over(who)?.center else @walker(who).position
 }
 

@@ -58,6 +58,7 @@ pub fn threads(station: Station) -> List<Thread> {
     if owner == holder or not matters { continue }
 
     (from, to) = (station.seen_at(holder), station.seen_at(owner))
+    if from == to { continue }  // They left by the same door.
     side = if on_loop is some(it) { outside_of(station, it.members) } else { 0.6 }
     bend = (from + to) / 2.0 + ((to - from).turned() * 0.24).limited_to(85.0) * side
     found.push(Thread { holder, owner, color: on_loop?.color, from, bend, to })
