@@ -202,7 +202,13 @@ fn Station.swap_bags(edit self, collision: Collision) -> Event {
   effect = loops.effect_of_bump(@threads(), a, b)
   @luggage.bump(a, b)
   @bump_count += 1
-  if [a, b].any(who => @cloud_over(who) is not none) { return :muffled_bump }
+  if [a, b].any(who => @cloud_over(who) is not none) {
+    // One bag has gone into the steam and the other has come out, so neither can be followed.
+    @luggage.lose_sight_of(a)
+    @luggage.lose_sight_of(b)
+    return :muffled_bump
+  }
+
   :bump(a, b, effect, [a, b].filter(who => @is_sorted(who)))
 }
 

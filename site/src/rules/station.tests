@@ -98,6 +98,26 @@ test "a bump in the steam swaps bags like any other, but the player only hears i
   expect station.threads().all(thread => thread is none)
 }
 
+test "no thread survives a bump that's only heard, even one just as the steam rises" {
+  var station = posed(:noon, [(270.0, 500.0), (270.0, 543.0)])
+  expect station.peek(0)
+  if each(false, true) { expect station.peek(1) }
+  _ = station.advance(5.98s)
+  station.nudge(1, :person(0))
+  expect station.advance(20ms) == [:muffled_bump]
+  expect station.is_in_sight(1) and station.threads().all(thread => thread is none)
+}
+
+test "a thread doesn't pass through the steam by two bumps at once" {
+  var station = posed(:noon, [(270.0, 500.0), (240.0, 530.0), (300.0, 530.0)])
+  expect station.peek(1)
+  _ = station.advance(7s)
+  for who in [1, 2] { station.nudge(who, :spot(Vector { x: 270.0, y: 500.0 })) }
+  expect station.advance(20ms) == [:muffled_bump, :muffled_bump]
+  expect station.luggage.unpack(2) == 2 and station.is_in_sight(2)
+  expect station.threads().all(thread => thread is none)
+}
+
 type Move = peek(u8) | nudge(u8, u8) | hold(Platform) | wait
 
 // This model ties what's known to the bags, where the game ties it to their holders.
