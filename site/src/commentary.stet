@@ -52,7 +52,7 @@ pub fn report(event: Event) {
   @announcement = match event {
     :bump(a, b, effect, reunited) =>
       "{game.station.name(a)} bumped into {game.station.name(b)}. {outcome(effect, reunited)}"
-    :muffled_bump => "Somebody says sorry in the steam."
+    :muffled_bump => "Somebody out of sight says sorry."
     :arrival(count) => "{count} more passengers have arrived, all with the wrong bag."
     :whistle(platform) => "All aboard for {platform.destination}, at platform {platform.number()}!"
   }

@@ -13,7 +13,8 @@ import ./svg
 import ./threads { Threads }
 
 pub view Concourse() {
-  live back_to_front = game.station.in_sight().sorted_by(who => game.station.walker(who).position.y)
+  live back_to_front =
+    game.station.clear_of_steam().sorted_by(who => game.station.walker(who).position.y)
 
   <svg
     class="concourse"

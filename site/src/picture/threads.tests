@@ -1,5 +1,6 @@
-import test_tabs { css, wait }
+import test_tabs { becomes_true, css, wait }
 import ../playing { begin, feet, names, place, tag, tap }
+import ../rules/cast { Character }
 
 with test_tabs
 
@@ -106,4 +107,19 @@ test "a thread follows someone who left with the wrong bag to their door" {
   expect tab.has_text(css(".mix-ups"), "{everyone[at]} (gone)")
   curve = tab.attribute(css("[data-holder={everyone[at]}] .yarn"), "d") else ""
   expect curve.starts_with("M 120.0 132.0 Q")
+}
+
+test "a new passenger has no name plate and answers to no key while they're in the street" {
+  tab = begin(:dawn)
+  inside = names(tab)
+  expect becomes_true(31s, () => tab.count(css(".traveler")) == 7)
+  expect names(tab) == inside
+  for character in Character.all {
+    if not inside.has(character.first_name) { tap(tab, character.first_name) }
+  }
+
+  expect tab.name_of(css(".peeks")) == "4 left" and tab.count(css(".tag.unread")) == 7
+  wait(2s)
+  tap(tab, names(tab)[6])
+  expect tab.count(css(".tag.unread")) == 6
 }

@@ -12,6 +12,9 @@ pub const bottom_right = Vector { x: 915.0, y: 580.0 }
 // This is far enough below the picture to hide someone's hat.
 pub const street_y = 710.0
 
+// Whether feet at this point would be below the picture.
+pub fn is_in_street(point: Vector) -> Bool { point.y > height }
+
 pub fn door(platform: Platform) -> Vector {
   Vector { x: 120.0 + 240.0 * F64(Int(platform)), y: top_left.y }
 }

@@ -74,8 +74,14 @@ fn Station.cloud_over(self, who: Int) -> Vent? {
   @vents().first_where(vent => vent.hides(@walker(who).position))
 }
 
+// Whether a traveler is in the steam, or still in the street. No thread can be followed there.
+fn Station.is_hidden(self, who: Int) -> Bool {
+  @walker(who).is_here()
+    and (hall.is_in_street(@walker(who).position) or @cloud_over(who) is not none)
+}
+
 pub fn Station.is_in_sight(self, who: Int) -> Bool {
-  @walker(who).is_here() and @cloud_over(who) is none
+  @walker(who).is_here() and not @is_hidden(who)
 }
 
 // Where the player would say that a traveler is. In steam, that's just the middle of the cloud.
@@ -85,6 +91,11 @@ pub fn Station.seen_at(self, who: Int) -> Vector {
 }
 
 pub fn Station.in_sight(self) -> List<Int> { @everyone().filter(who => @is_in_sight(who)) }
+
+// Those to draw. Someone who's coming in from the street shows hat first, before they're in sight.
+pub fn Station.clear_of_steam(self) -> List<Int> {
+  @everyone().filter(who => @walker(who).is_here() and @cloud_over(who) is none)
+}
 
 pub fn Station.can_nudge(self, who: Int) -> Bool {
   @is_in_sight(who) and not @walker(who).is_leaving()
@@ -163,7 +174,7 @@ fn Station.step(edit self, elapsed: Duration) -> List<Event> {
   for who in 0..@crowd.walkers.size { @send_to_train(who) }
   for collision in @crowd.advance(elapsed) { events.push(@swap_bags(collision)) }
   for who in 0..@crowd.walkers.size {
-    if @cloud_over(who) is not none { @luggage.lose_sight_of(who) }
+    if @is_hidden(who) { @luggage.lose_sight_of(who) }
   }
 
   events
@@ -202,8 +213,8 @@ fn Station.swap_bags(edit self, collision: Collision) -> Event {
   effect = loops.effect_of_bump(@threads(), a, b)
   @luggage.bump(a, b)
   @bump_count += 1
-  if [a, b].any(who => @cloud_over(who) is not none) {
-    // One bag has gone into the steam and the other has come out, so neither can be followed.
+  if [a, b].any(who => @is_hidden(who)) {
+    // One bag has gone out of sight and the other came from there, so neither can be followed.
     @luggage.lose_sight_of(a)
     @luggage.lose_sight_of(b)
     return :muffled_bump

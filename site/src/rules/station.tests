@@ -118,6 +118,28 @@ test "a thread doesn't pass through the steam by two bumps at once" {
   expect station.threads().all(thread => thread is none)
 }
 
+test "a new passenger can't be peeked at, nudged or aimed at until they're in the picture" {
+  var station = Station(:dawn, 1)
+  expect station.advance(30s) == [:arrival(4)]
+  expect station.in_sight() == [0, 1, 2] and station.clear_of_steam().size == 7
+  while station.walker(3).position.y > 620.0 {
+    expect not station.peek(3) and not station.can_nudge(3)
+    station.nudge(0, :person(3))
+    expect station.walker(0).plan is not :nudged(_)
+    _ = station.advance(20ms)
+  }
+
+  expect station.peeks_left() == 4 and station.can_nudge(3) and station.peek(3)
+}
+
+test "a bump with someone in the street is only heard, and takes the thread" {
+  var station = posed(:dawn, [(480.0, 610.0), (480.0, 652.0)])
+  expect station.peek(0)
+  station.crowd.walkers[1].plan = :drift(Vector { x: 480.0, y: 400.0 })
+  expect station.advance(1s) == [:muffled_bump]
+  expect station.threads() == [none, none, none]
+}
+
 type Move = peek(u8) | nudge(u8, u8) | hold(Platform) | wait
 
 // This model ties what's known to the bags, where the game ties it to their holders.
