@@ -1,6 +1,7 @@
 // Everyone Has the Wrong Bag: a game of steering travelers into each other.
 import ./game
 import ./keyboard
+import ./luck { Dice, Luck }
 import ./montage/endings
 import ./montage/montage { Montage }
 import ./panels/announcer { Announcer }
@@ -8,6 +9,8 @@ import ./panels/departures { Departures }
 import ./panels/desk { Desk }
 import ./panels/menu { PauseMenu, ShiftMenu }
 import ./picture/concourse { Concourse }
+
+with Luck = Dice {}
 
 view Page() {
   <main class="dark" on.keydown={keyboard.press(event)}>

@@ -1,7 +1,8 @@
 import test_tabs { css, wait }
-import ./playing { begin, bump, names, tap }
+import ./luck { Luck }
+import ./playing { LoadedDice, begin, bump, names, tap }
 
-with test_tabs
+with test_tabs, Luck = LoadedDice {}
 
 test "a peek is read out, and its bubble soon goes" {
   tab = begin(:dawn)

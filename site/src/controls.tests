@@ -1,7 +1,8 @@
 import test_tabs { BrowserTab, css, wait }
-import ./playing { begin, bump, feet, names, tag }
+import ./luck { Luck }
+import ./playing { LoadedDice, begin, bump, feet, names, tag }
 
-with test_tabs
+with test_tabs, Luck = LoadedDice {}
 
 fn point_to(tab: BrowserTab, name: Str) {
   (x, y) = feet(tab, name)

@@ -1,6 +1,7 @@
 // The shift that's on screen, and the loop that runs it.
 import ./commentary
 import ./controls
+import ./luck { Luck }
 import ./montage/endings
 import ./rules/advice { Advice }
 import ./rules/demo
@@ -29,7 +30,7 @@ pub live hint: Advice? = if @is_hinting and @phase == :playing {
 }
 
 pub fn start(shift: Shift) {
-  @station = Station(shift, Random.below(1 << 30))
+  @station = Station(shift, Luck.crowd_seed(), Luck.deal())
   @phase = :playing
   @is_hurrying = false
   @is_hinting = shift == :dawn  // The hints are how the first shift teaches the game.

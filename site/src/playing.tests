@@ -1,6 +1,16 @@
 // Helpers for the page tests, which know only what the page shows.
 import test_tabs { BrowserTab, becomes_true, css, open_tab, wait }
+import ./luck { Luck }
+import ./rules/deal { Deal }
 import ./rules/shift { Shift }
+
+// With these, a test knows the bags without peeking: in each party, one holds the next one's.
+pub data LoadedDice { seed: Int = 1, bags: Deal = :in_order }
+
+pub LoadedDice is Luck {
+  fn crowd_seed(self) -> Int { @seed }
+  fn deal(self) -> Deal { @bags }
+}
 
 // Sound needs a real browser, which is slower, so a test has to ask for it.
 pub fn begin(shift: Shift, with_sound: Bool = false) -> BrowserTab {
@@ -11,7 +21,7 @@ pub fn begin(shift: Shift, with_sound: Bool = false) -> BrowserTab {
   tab
 }
 
-// Those in sight, in order of arrival. In each party, one holds the next one's bag.
+// Those in sight, in order of arrival.
 pub fn names(tab: BrowserTab) -> List<Text> { tab.texts(css(".name-plate text:last-child")) }
 
 pub fn tap(tab: BrowserTab, name: Str) { tab.press(name.first_bytes(1).lower_ascii()) }

@@ -13,7 +13,7 @@ test "the right bag has a happy ending" {
 }
 
 test "there's an ending for everyone, but only once they've all left" {
-  var station = Station(:dawn, 1)
+  var station = Station(:dawn, 1, :in_order)
   _ = station.advance(124s)
   expect of(station).is_empty()
   _ = station.advance(20s)

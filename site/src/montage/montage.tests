@@ -1,7 +1,8 @@
 import test_tabs { BrowserTab, css, wait }
-import ../playing { begin, bump, follow_hints, hurry_to_the_end, names }
+import ../luck { Luck }
+import ../playing { LoadedDice, begin, bump, follow_hints, hurry_to_the_end, names }
 
-with test_tabs
+with test_tabs, Luck = LoadedDice {}
 
 test "doing as the hints say wins the first shift in the fewest bumps" {
   tab = begin(:dawn)

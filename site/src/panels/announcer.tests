@@ -1,7 +1,8 @@
 import test_tabs { css, wait }
-import ../playing { begin, names, place, tap }
+import ../luck { Luck }
+import ../playing { LoadedDice, begin, names, place, tap }
 
-with test_tabs
+with test_tabs, Luck = LoadedDice {}
 
 test "the first shift's hints lead along a thread, and can be turned off" {
   tab = begin(:dawn)

@@ -1,8 +1,9 @@
 import test_tabs { becomes_true, css, wait }
-import ../playing { begin, feet, names, place, tag, tap }
+import ../luck { Luck }
+import ../playing { LoadedDice, begin, feet, names, place, tag, tap }
 import ../rules/cast { Character }
 
-with test_tabs
+with test_tabs, Luck = LoadedDice {}
 
 test "nothing is shown until a peek, and then just that bag's thread" {
   tab = begin(:dawn)

@@ -1,7 +1,7 @@
 import ./shift { Shift }
 
 test "the advice follows a thread until it closes, and then splits the loop" {
-  var station = Station(:dawn, 1)
+  var station = Station(:dawn, 1, :in_order)
   _ = station.peek(1)
   expect for_station(station) == :peek(2)
   _ = station.peek(2)
@@ -16,7 +16,7 @@ test "the advice follows a thread until it closes, and then splits the loop" {
 
 // Plays a shift by doing as the hint says at this pace, and counts the bags that got home.
 fn obey(shift: Shift, seed: Int, pace: Duration) -> Int {
-  var station = Station(shift, seed)
+  var station = Station(shift, seed, :shuffled(seed))
   while not station.is_over() {
     match for_station(station) {
       :bump(mover, urgent) => station.nudge(mover, :person(urgent))

@@ -8,7 +8,7 @@ expect walk_past(100.0, 40.0) is none
 expect walk_past(-20.0, 0.0) is none
 
 test "a forecast names whoever would be hit" {
-  var station = Station(:dawn, 1)
+  var station = Station(:dawn, 1, :in_order)
   (from, to) = (station.seen_at(0), station.seen_at(1))
   expect forecast(station, 0, :person(0)) == :clear
   expect forecast(station, 0, :spot((from + to) / 2.0)) == :clear

@@ -13,7 +13,7 @@ const fanning_out = 1.6
 pub fn bring_in(edit crowd: Crowd, wave: Wave, platforms: [Platform]) {
   count = wave.parties.sum()
 
-  // Bags are mixed up in order of arrival, so all that can be seen goes by a shuffled order.
+  // A lane decides the platform and the newspaper too, and they go to the newcomers in any order.
   var lanes = List.filled_by(count, lane => Int(lane))
   crowd.rng.shuffle(edit lanes)
   for lane in lanes {

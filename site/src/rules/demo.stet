@@ -7,7 +7,7 @@ import ./station { Station, peek_recovery }
 const seed = 1377
 
 pub fn opening() -> Station {
-  var station = Station(:evening, seed)
+  var station = Station(:evening, seed, :in_order)
   for who in station.in_sight() {
     if station.peeks_left() == 0 { _ = station.advance(peek_recovery) }
     _ = station.peek(who)

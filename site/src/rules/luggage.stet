@@ -1,10 +1,11 @@
 // Who holds which bag, and how much of that the player knows.
 //
 // Travelers are numbered from 0 as they arrive, and a bag has the number of its owner.
+import ./deal { Deal, PartySize }
 
 // `held[who]` is the bag that a traveler really holds. It's private, and `unpack` is the only way
 // to read it. `threads[who]` is that same bag if the player knows it, and otherwise none.
-pub type Luggage { held: List<Int> = [], pub readonly threads: List<Int?> = [] }
+pub type Luggage { deal: Deal, held: List<Int> = [], pub readonly threads: List<Int?> = [] }
   // Everyone holds one bag, no bag has two holders, and no bag goes missing.
   claim every bag in @held { 0 <= bag < @held.size }
   claim every a in 0..@held.size {
@@ -15,28 +16,23 @@ pub type Luggage { held: List<Int> = [], pub readonly threads: List<Int?> = [] }
   claim @threads.size == @held.size
   claim every who in 0..@held.size { @threads[who] is none or @threads[who] == @held[who] }
 
-pub fn Luggage.new() -> Luggage {
+pub fn Luggage.new(deal: Deal) -> Luggage {
   claim result.threads.is_empty()
 
-  Luggage {}
+  Luggage { deal }
 }
 
-// Adds a party in which each holds the next one's bag, and the last holds the first one's.
-pub fn Luggage.admit(edit self, party_size: Size) {
-  require party_size >= 2
+// Adds a wave of newcomers, who all have each other's bags.
+pub fn Luggage.admit(edit self, parties: [PartySize]) {
   spec before = old @held.size
-  claim @held.size == before + party_size
+  claim @held.size == before + parties.sum()
   claim @held[..before] == old @held and @threads[..before] == old @threads
   claim every who in before..@held.size { @held[who] != who and @threads[who] is none }
 
   first = @held.size
-  @held.append(List.filled_by(party_size, i => if i + 1 < party_size {
-    first + i + 1
-  } else {
-    first
-  }))
-
-  @threads.grow_by(party_size, none)
+  bags = @deal.bags(parties, first)
+  @held.append(bags.map(bag => first + bag))
+  @threads.grow_by(bags.size, none)
 }
 
 // Swaps two travelers' bags. A thread is tied to its bag, so it changes hands too.

@@ -1,6 +1,6 @@
-fn parties(sizes: [Size]) -> Luggage {
-  var luggage = Luggage()
-  for size in sizes { luggage.admit(size) }
+fn parties(sizes: [PartySize]) -> Luggage {
+  var luggage = Luggage(:in_order)
+  luggage.admit(sizes)
   luggage
 }
 

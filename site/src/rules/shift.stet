@@ -1,7 +1,8 @@
 // The four shifts that make up a day, each busier than the last.
+import ./deal { PartySize }
 
 // Passengers who come in together. Each party is the size of one loop of mixed-up bags.
-pub data Wave { at: Duration, parties: List<Size>, readers: Int = 0 }
+pub data Wave { at: Duration, parties: List<PartySize>, readers: Int = 0 }
 
 pub table Shift | title: Str           | time_of_day: Str | summary: Str {
   dawn          | "The Milk Train"     | "05:40"          | "Time to learn the ropes."

@@ -4,6 +4,7 @@ import random
 import ./arrivals
 import ./cast { Character }
 import ./crowd { Collision, Crowd }
+import ./deal { Deal }
 import ./hall
 import ./loops { Effect }
 import ./luggage { Luggage }
@@ -38,16 +39,25 @@ pub type Station {
   pub readonly clock: Duration = 0s,
   pub readonly waves_due: List<Wave>,
   pub readonly bump_count: Int = 0,
-  luggage: Luggage = Luggage(),
+  luggage: Luggage,
   // Each peek uses up `peek_recovery` of this, and time gives it back.
   pub readonly nerve: Duration = peek_recovery * most_peeks,
 }
 
-pub fn Station.new(shift: Shift, seed: Int) -> Station {
+// The seed decides all that can be seen, and the deal decides only the bags.
+pub fn Station.new(shift: Shift, seed: Int, deal: Deal) -> Station {
   var rng = random.new(seed)
   cast = rng.sample(Character.all, Character.all.size)
   timetable = Timetable(shift.departures())
-  var station = Station { shift, cast, crowd: Crowd { rng }, timetable, waves_due: shift.waves() }
+  var station = Station {
+    shift,
+    cast,
+    crowd: Crowd { rng },
+    timetable,
+    waves_due: shift.waves(),
+    luggage: Luggage(deal),
+  }
+
   _ = station.admit_next_wave()
   station
 }
@@ -226,7 +236,7 @@ fn Station.swap_bags(edit self, collision: Collision) -> Event {
 fn Station.admit_next_wave(edit self) -> Event {
   wave = @waves_due.remove(0)
   platforms = Platform.all.filter(platform => @timetable.train(platform).time_left >= fair_warning)
-  for size in wave.parties { @luggage.admit(size) }
+  @luggage.admit(wave.parties)
   arrivals.bring_in(edit @crowd, wave, platforms)
   :arrival(wave.parties.sum())
 }

@@ -1,7 +1,7 @@
 fn bumps(events: [Event]) -> List<Event> { events.filter(event => event is :bump(..)) }
 
 test "everyone starts with the wrong bag, and nothing is known" {
-  station = Station(each(Shift.all), 1)
+  station = Station(each(Shift.all), 1, each(:in_order, :shuffled(1)))
   for who in station.in_sight() {
     expect station.luggage.unpack(who) != who and station.threads()[who] is none
   }
@@ -10,7 +10,7 @@ test "everyone starts with the wrong bag, and nothing is known" {
 }
 
 test "peeks run out and come back, and a known tag costs none" {
-  var station = Station(:evening, 1)
+  var station = Station(:evening, 1, :in_order)
   expect station.peek(0) and not station.peek(0)
   expect station.peek(1) and station.peek(2) and station.peek(3)
   expect not station.peek(4) and station.threads()[4] is none
@@ -19,7 +19,7 @@ test "peeks run out and come back, and a known tag costs none" {
 }
 
 test "peeks don't come back while a door is held" {
-  var station = Station(:evening, 1)
+  var station = Station(:evening, 1, :in_order)
   _ = station.advance(11s)
   expect station.peek(station.in_sight()[0])
   station.toggle_door(:one)
@@ -28,7 +28,7 @@ test "peeks don't come back while a door is held" {
 }
 
 test "a bump along a thread hands a bag back, and its owner goes to the train" {
-  var station = Station(:dawn, 1)
+  var station = Station(:dawn, 1, :in_order)
   _ = station.peek(0)
   station.nudge(0, :person(1))
   expect bumps(station.advance(20s)) == [:bump(0, 1, :splits, [1])]
@@ -37,7 +37,7 @@ test "a bump along a thread hands a bag back, and its owner goes to the train" {
 }
 
 test "someone who has their own bag with its tag unread doesn't give that away" {
-  var station = Station(:dawn, 1)
+  var station = Station(:dawn, 1, :in_order)
   station.nudge(0, :person(1))
   expect bumps(station.advance(20s)) == [:bump(0, 1, :unsure, [])]
   expect station.luggage.unpack(1) == 1
@@ -45,7 +45,7 @@ test "someone who has their own bag with its tag unread doesn't give that away" 
 }
 
 test "once the whistle has blown, its passengers can't be turned aside" {
-  var station = Station(:dawn, 1)
+  var station = Station(:dawn, 1, :in_order)
   expect station.advance(80s) == [:arrival(4), :whistle(:one)]
   late = station.in_sight().filter(who => station.walker(who).platform == :one)
   expect late.size == 2
@@ -55,7 +55,7 @@ test "once the whistle has blown, its passengers can't be turned aside" {
 
 test "a shift that's left alone ends soon after its last train, with one bag each" {
   shift = each(Shift.all)
-  var station = Station(shift, each(0..10))
+  var station = Station(shift, each(0..10), :in_order)
   _ = station.advance(shift.departures()[3] + 20s)
   expect station.is_over()
   expect station.unpacked().sorted() == List.filled_by(shift.headcount(), who => Int(who))
@@ -63,7 +63,7 @@ test "a shift that's left alone ends soon after its last train, with one bag eac
 
 // Stands everyone still along the back wall, except for those who are given spots of their own.
 fn posed(shift: Shift, spots: [(F64, F64)]) -> Station {
-  var station = Station(shift, 1)
+  var station = Station(shift, 1, :in_order)
   for who in 0..station.crowd.walkers.size {
     (x, y) = spots.get(who) else (90.0 * F64(who), 200.0)
     station.crowd.walkers[who].position = Vector { x, y }
@@ -119,7 +119,7 @@ test "a thread doesn't pass through the steam by two bumps at once" {
 }
 
 test "a new passenger can't be peeked at, nudged or aimed at until they're in the picture" {
-  var station = Station(:dawn, 1)
+  var station = Station(:dawn, 1, :in_order)
   expect station.advance(30s) == [:arrival(4)]
   expect station.in_sight() == [0, 1, 2] and station.clear_of_steam().size == 7
   while station.walker(3).position.y > 620.0 {
@@ -147,7 +147,7 @@ test "the threads are just the tags that were read and stayed out of the steam" 
   seed: u8,
   moves: List<Move>,
 ) {
-  var station = Station(:noon, seed), tags_read = Set<Int>()
+  var station = Station(:noon, seed, :shuffled(seed)), tags_read = Set<Int>()
   _ = station.advance(4s)
   for move in moves {
     count = station.threads().size
@@ -173,7 +173,7 @@ test "the threads are just the tags that were read and stayed out of the steam" 
 }
 
 test "until a tag is read, nothing that can be seen depends on who has which bag" {
-  var one = Station(:evening, each(0..4))
+  var one = Station(:evening, each(0..4), :in_order)
   var other = copy one
   other.luggage.bump(0, 1)
   other.luggage.bump(8, 9)
@@ -186,7 +186,7 @@ test "until a tag is read, nothing that can be seen depends on who has which bag
 }
 
 test "every collision swaps those two bags, and nothing else moves a bag" {
-  var station = Station(:morning, each(0..12))
+  var station = Station(:morning, each(0..12), :in_order)
   var model: List<Int> = [1, 2, 3, 0, 5, 4, 7, 8, 6, 10, 11, 9]
   while not station.is_over() {
     apologies = station.crowd.walkers.map(walker => walker.apology_left)

@@ -10,7 +10,7 @@ test "the whole cast could be in loops of two, and no color would be shared" {
 }
 
 test "a loop is no longer drawn once all of its members have left" {
-  var station = Station(:dawn, 1)
+  var station = Station(:dawn, 1, :in_order)
   for who in 0..3 { _ = station.peek(who) }
   expect threads(station).size == 3
   _ = station.advance(3m)
@@ -18,14 +18,14 @@ test "a loop is no longer drawn once all of its members have left" {
 }
 
 test "a loop's time passes over someone who's already running, as the hint does" {
-  var station = Station(:dawn, 1)
+  var station = Station(:dawn, 1, :in_order)
   for who in 0..3 { _ = station.peek(who) }
   _ = station.advance(80s)
   expect known_loops(station).map(it => it.time_left) == [15s]
 }
 
 test "the most urgent loop comes first, whichever arrived first" {
-  var station = Station(:morning, each(0..20))
+  var station = Station(:morning, each(0..20), :in_order)
   for who in 0..6 {
     _ = station.peek(who)
     _ = station.advance(1s)
