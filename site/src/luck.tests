@@ -1,5 +1,6 @@
-import test_tabs { css }
+import test_tabs { BrowserTab, css, open_tab, wait }
 import ./playing { begin, bump, names, tag, tap }
+import ./rules/deal { Deal }
 
 with test_tabs
 
@@ -34,4 +35,76 @@ test "the first name plate's bag may be anybody else's" {
   }
 
   expect owners == Set.of([1, 2, 3, 4, 5])
+}
+
+// Every shift has the same crowd, and the next of these deals.
+type SameCrowd { deals: List<Deal> }
+
+SameCrowd is Luck {
+  fn crowd_seed(self) -> Int { 1 }
+  fn deal(edit self) -> Deal { @deals.remove(0) }
+}
+
+// The page's words, and how each traveler, thread and hint is drawn.
+fn look_at(tab: BrowserTab) -> List<Text?> {
+  var seen: List<Text?> = [tab.screen(), "{tab.count(css("main *"))} elements"]
+  for (part, attribute) in [
+    (".hint g", "transform"), (".hint path", "d"), (".bubble", "data-tone"),
+  ] {
+    if tab.count(css(part)) == 1 { seen.push(tab.attribute(css(part), attribute)) }
+  }
+
+  for name in names(tab) {
+    traveler = "[data-name={name}]"
+    seen.push(tab.attribute(css(traveler), "transform"))
+    seen.push(tab.attribute(css(traveler), "class"))
+    seen.push(tab.attribute(css("{traveler} .mouth"), "d"))
+    seen.push(tab.attribute(css("{traveler} .tag"), "class"))
+    seen.push(tab.attribute(css("{traveler} .tag path"), "fill"))
+    if tab.count(css("[data-holder={name}]")) == 1 {
+      seen.push(tab.attribute(css("[data-holder={name}]"), "stroke"))
+      seen.push(tab.attribute(css("[data-holder={name}] .yarn"), "d"))
+    }
+  }
+
+  seen
+}
+
+// Reads the first three tags, and then bumps two newcomers blindly, which gives one their own bag
+// if the deal is in order. Returns all that was shown, and then what a peek at that newcomer finds.
+fn watch_a_shift(browser: Str) -> (List<List<Text?>>, Text) {
+  tab = open_tab("/", browser: browser)
+  tab.set_frame_rate(5)
+  tab.click(css("[data-shift=dawn]"))
+  tab.click("Mute")
+  var film: List<List<Text?>> = [look_at(tab)]
+  wait(35s)
+  [a, b, c, mover, newcomer, _, _] = names(tab) else panic("seven are here")
+  for name in [a, b, c] {
+    film.push(look_at(tab))
+    tap(tab, name)
+  }
+
+  bump(tab, mover, newcomer)
+  for _ in 0..5 {
+    film.push(look_at(tab))
+    wait(1s)
+  }
+
+  tap(tab, newcomer)
+  found = tag(tab, newcomer)
+  tab.close()
+  (film, found)
+}
+
+// This deals the first three their bags in order too, but not the four who come later.
+const other_deal = Deal.shuffled(1)
+
+test "the page looks the same whatever is on the tags that haven't been read"
+    with Luck = SameCrowd { deals: [:in_order, other_deal] } {
+  set_time_limit(120s)
+  (film, found) = watch_a_shift("one")
+  (other_film, other_found) = watch_a_shift("other")
+  for i, frame in film { expect frame == other_film[i] }
+  expect found == "✓" and other_found != "✓"
 }
