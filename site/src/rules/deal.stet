@@ -52,5 +52,7 @@ fn stand_in_line(in_line: [Int], places: [Int]) -> List<Int> {
   proved require is_all_wrong(in_line) and has_each_once(places) and places.size == in_line.size
   claim result.size == in_line.size and is_all_wrong(result)
 
-  places.map(place => places.find(in_line[place]) else panic("every place is taken"))
+  bags = places.map(place => places.find(in_line[place]) else panic("every place is taken"))
+  proof pigeonhole_in_range(bags, bag => bag, 0, bags.size)
+  bags
 }

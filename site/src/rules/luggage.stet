@@ -33,6 +33,7 @@ pub fn Luggage.admit(edit self, parties: [PartySize]) {
   bags = @deal.bags(parties, first)
   @held.append(bags.map(bag => first + bag))
   @threads.grow_by(bags.size, none)
+  proof pigeonhole_in_range(@held, bag => bag, 0, @held.size)
 }
 
 // Swaps two travelers' bags. A thread is tied to its bag, so it changes hands too.
