@@ -11,6 +11,9 @@ const fanning_out = 1.6
 
 // The first wave is already standing about, and later ones walk in from the street side by side.
 pub fn bring_in(edit crowd: Crowd, wave: Wave, platforms: [Platform]) {
+  claim crowd.walkers.size == (old crowd.walkers.size) + wave.parties.sum()
+  claim every who, walker in old crowd.walkers { identical(crowd.walkers[who], walker) }
+
   count = wave.parties.sum()
 
   // A lane decides the platform and the newspaper too, and they go to the newcomers in any order.

@@ -15,8 +15,24 @@ pub data Collision { mover: Int, other: Int }
 
 pub data Crowd { walkers: List<Walker> = [], rng: Rng }
 
+pub spec fn is_between_two_here(collision: Collision, walkers: [Walker]) -> Bool {
+  collision.mover != collision.other
+    and 0 <= collision.mover < walkers.size
+    and 0 <= collision.other < walkers.size
+    and walkers[collision.mover].is_here()
+    and walkers[collision.other].is_here()
+}
+
+pub spec fn nobody_comes_back(before: [Walker], after: [Walker]) -> Bool {
+  after.size == before.size
+    and (every who in 0..before.size { before[who].is_here() or not after[who].is_here() })
+}
+
 // Moves everyone a step, and returns the collisions in the order that they happened.
 pub fn Crowd.advance(edit self, elapsed: Duration) -> List<Collision> {
+  claim nobody_comes_back(old @walkers, @walkers)
+  claim every collision in result { is_between_two_here(collision, old @walkers) }
+
   var collisions = List<Collision>()
   for who in 0..@walkers.size {
     if not @walkers[who].is_here() { continue }
@@ -63,6 +79,12 @@ fn Crowd.rest(edit self, who: Int, time_left: Duration) {
 
 // Returns whoever this step ran into.
 fn Crowd.walk(edit self, who: Int, elapsed: Duration) -> List<Int> {
+  require @walkers[who].is_here()
+  claim nobody_comes_back(old @walkers, @walkers)
+  claim every other in result {
+    is_between_two_here(Collision { mover: who, other }, old @walkers)
+  }
+
   (plan, here) = (@walkers[who].plan, @walkers[who].position)
   stride = plan.speed * elapsed.float_seconds()
   heading = @heading(who)
@@ -98,6 +120,10 @@ fn Crowd.stop_if_arrived(edit self, who: Int, stride: F64) {
 // Those who'd be within `range` of a step to `next`, and nearer than they are now. Stepping away
 // from someone doesn't count, which is why one collision is never taken for two.
 fn Crowd.approached(self, who: Int, next: Vector, range: F64) -> List<Int> {
+  claim every other in result {
+    0 <= other < @walkers.size and other != who and @walkers[other].is_here()
+  }
+
   var found = List<Int>()
   for other, walker in @walkers {
     if other == who or not walker.is_here() { continue }

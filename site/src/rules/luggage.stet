@@ -22,6 +22,9 @@ pub fn Luggage.new(deal: Deal) -> Luggage {
   Luggage { deal }
 }
 
+// The real bags, for other files' claims. Code can't call a spec function.
+pub spec fn Luggage.bags(self) -> [Int] { @held }
+
 // Adds a wave of newcomers, who all have each other's bags.
 pub fn Luggage.admit(edit self, parties: [PartySize]) {
   spec before = old @held.size

@@ -43,6 +43,9 @@ pub type Station {
   // Each peek uses up `peek_recovery` of this, and time gives it back.
   pub readonly nerve: Duration = peek_recovery * most_peeks,
 }
+  // There's a bag for each traveler, so Luggage's claims are about the people on the floor.
+  claim @crowd.walkers.size == @luggage.threads.size
+  claim 0s <= @nerve <= peek_recovery * most_peeks
 
 // The seed decides all that can be seen, and the deal decides only the bags.
 pub fn Station.new(shift: Shift, seed: Int, deal: Deal) -> Station {
@@ -63,6 +66,7 @@ pub fn Station.new(shift: Shift, seed: Int, deal: Deal) -> Station {
 }
 
 pub fn Station.threads(self) -> [Int?] { @luggage.threads }
+pub spec fn Station.bags(self) -> [Int] { @luggage.bags() }
 pub fn Station.walker(self, who: Int) -> read Walker { @crowd.walkers[who] }
 pub fn Station.name(self, who: Int) -> Str { @cast[who].first_name }
 pub fn Station.peeks_left(self) -> Int { @nerve / peek_recovery }
@@ -124,7 +128,8 @@ pub fn Station.is_over(self) -> Bool { @waves_due.is_empty() and @is_deserted() 
 // The owner of the bag that each traveler went off with. This is the page's only way to the real
 // bags, and it tells nothing while anyone is left.
 pub fn Station.unpacked(self) -> List<Int> {
-  claim if @is_over() { result.size == @threads().size } else { result.is_empty() }
+  claim if @is_over() { result == @bags() } else { result.is_empty() }
+  claim if any walker in @crowd.walkers { walker.is_here() } { result.is_empty() }
 
   if not @is_over() { return [] }
   List.filled_by(@threads().size, who => @luggage.unpack(who))
@@ -132,6 +137,9 @@ pub fn Station.unpacked(self) -> List<Int> {
 
 // Returns false, at no cost, if the tag is known or out of sight or there's no peek left.
 pub fn Station.peek(edit self, who: Int) -> Bool {
+  claim result == (old (@is_in_sight(who) and @threads()[who] is none and @peeks_left() > 0))
+  claim if result { @threads()[who] == @bags()[who] } else { identical(self, old self) }
+  claim @bags() == old @bags() and identical(@crowd, old @crowd)
   claim every other in 0..@threads().size {
     (result and other == who) or @threads()[other] == (old @threads())[other]
   }
@@ -144,6 +152,7 @@ pub fn Station.peek(edit self, who: Int) -> Bool {
 
 pub fn Station.nudge(edit self, who: Int, target: Target) {
   claim identical(@luggage, old @luggage)
+  claim keeps_departed(old self, self)
 
   if not @can_nudge(who) { return }
   @crowd.walkers[who].plan = match target {
@@ -154,7 +163,7 @@ pub fn Station.nudge(edit self, who: Int, target: Target) {
 }
 
 pub fn Station.toggle_door(edit self, platform: Platform) {
-  claim identical(@luggage, old @luggage)
+  claim identical(@luggage, old @luggage) and identical(@crowd, old @crowd)
 
   @timetable.toggle_door(platform)
 }
@@ -164,7 +173,30 @@ pub spec fn reveals_nothing(before: [Int?], after: [Int?]) -> Bool {
   every thread in after { thread is none or before.has(thread) }
 }
 
+// Whether everyone who had left is still gone, with the bag that they left with.
+pub spec fn keeps_departed(before: Station, after: Station) -> Bool {
+  before.crowd.walkers.size <= after.crowd.walkers.size
+    and (every who, walker in before.crowd.walkers {
+      walker.is_here()
+        or (not after.crowd.walkers[who].is_here() and after.bags()[who] == before.bags()[who])
+    })
+}
+
+// Whether the bags of everyone whom no bump among these events could have involved are unmoved.
+pub spec fn moves_only_bumped(before: [Int], after: [Int], events: [Event]) -> Bool {
+  before.size <= after.size
+    and (every who in 0..before.size {
+      after[who] == before[who] or (any event in events { event.may_involve(who) })
+    })
+}
+
+spec fn Event.may_involve(self, who: Int) -> Bool {
+  self is :muffled_bump or (self is :bump(a, b, _, _) and (who == a or who == b))
+}
+
 pub fn Station.advance(edit self, elapsed: Duration) -> List<Event> {
+  claim keeps_departed(old self, self)
+  claim moves_only_bumped(old @bags(), @bags(), result)
   claim reveals_nothing(old @threads(), @threads())
 
   var events = List<Event>(), left = elapsed
@@ -177,6 +209,9 @@ pub fn Station.advance(edit self, elapsed: Duration) -> List<Event> {
 }
 
 fn Station.step(edit self, elapsed: Duration) -> List<Event> {
+  require elapsed > 0s
+  claim keeps_departed(old self, self)
+  claim moves_only_bumped(old @bags(), @bags(), result)
   claim reveals_nothing(old @threads(), @threads())
 
   var events = @run_clocks(elapsed)
@@ -191,6 +226,8 @@ fn Station.step(edit self, elapsed: Duration) -> List<Event> {
 }
 
 fn Station.run_clocks(edit self, elapsed: Duration) -> List<Event> {
+  require elapsed > 0s
+
   @clock += elapsed
 
   // It takes both hands to hold a door.
@@ -204,6 +241,8 @@ fn Station.run_clocks(edit self, elapsed: Duration) -> List<Event> {
 
 // This goes by the threads, since anyone who set off with an unread tag would give it away.
 fn Station.send_to_train(edit self, who: Int) {
+  claim identical(@luggage, old @luggage) and keeps_departed(old self, self)
+
   plan = @walker(who).plan
   @crowd.walkers[who].plan = match plan {
     :gone => return
@@ -216,8 +255,13 @@ fn Station.send_to_train(edit self, who: Int) {
 }
 
 fn Station.swap_bags(edit self, collision: Collision) -> Event {
-  claim @luggage.unpack(collision.mover) == old @luggage.unpack(collision.other)
-  claim @luggage.unpack(collision.other) == old @luggage.unpack(collision.mover)
+  claim @bags()[collision.mover] == old @bags()[collision.other]
+  claim @bags()[collision.other] == old @bags()[collision.mover]
+  claim every who in 0..@bags().size {
+    (@bags()[who] != (old @bags())[who]) == (who == collision.mover or who == collision.other)
+  }
+
+  claim result.may_involve(collision.mover) and result.may_involve(collision.other)
 
   (a, b) = (collision.mover, collision.other)
   effect = loops.effect_of_bump(@threads(), a, b)
