@@ -28,13 +28,35 @@ pub spec fn nobody_comes_back(before: [Walker], after: [Walker]) -> Bool {
     and (every who in 0..before.size { before[who].is_here() or not after[who].is_here() })
 }
 
+pub spec fn Crowd.both_apologize(self, collision: Collision) -> Bool {
+  0 <= collision.mover < @walkers.size
+    and 0 <= collision.other < @walkers.size
+    and @walkers[collision.mover].is_apologizing()
+    and @walkers[collision.other].is_apologizing()
+}
+
 // Moves everyone a step, and returns the collisions in the order that they happened.
 pub fn Crowd.advance(edit self, elapsed: Duration) -> List<Collision> {
   claim nobody_comes_back(old @walkers, @walkers)
   claim every collision in result { is_between_two_here(collision, old @walkers) }
+  claim if elapsed < apology_time {
+    every collision in result { @both_apologize(collision) }
+  }
 
   var collisions = List<Collision>()
   for who in 0..@walkers.size {
+    invariant nobody_comes_back(old @walkers, @walkers)
+    invariant every collision in collisions { is_between_two_here(collision, old @walkers) }
+
+    // An apology that began in this step runs down only at its traveler's own turn.
+    invariant if elapsed < apology_time {
+      every collision in collisions {
+        @both_apologize(collision)
+          and collision.mover < who
+          and (collision.other < who or @walkers[collision.other].apology_left == apology_time)
+      }
+    }
+
     if not @walkers[who].is_here() { continue }
     if @walkers[who].is_apologizing() {
       @step_back(who, elapsed)
@@ -83,6 +105,15 @@ fn Crowd.walk(edit self, who: Int, elapsed: Duration) -> List<Int> {
   claim nobody_comes_back(old @walkers, @walkers)
   claim every other in result {
     is_between_two_here(Collision { mover: who, other }, old @walkers)
+  }
+
+  claim every anyone in 0..@walkers.size {
+    @walkers[anyone].apology_left
+      == if result.has(anyone) or (anyone == who and result.size > 0) {
+        apology_time
+      } else {
+        (old @walkers)[anyone].apology_left
+      }
   }
 
   (plan, here) = (@walkers[who].plan, @walkers[who].position)

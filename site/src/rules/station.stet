@@ -45,6 +45,10 @@ pub type Station {
 }
   // There's a bag for each traveler, so Luggage's claims are about the people on the floor.
   claim @crowd.walkers.size == @luggage.threads.size
+  // Nobody has a thread while they're out of sight.
+  claim every who, walker in @crowd.walkers {
+    not is_hidden(walker, @shift, @clock) or @luggage.threads[who] is none
+  }
   claim 0s <= @nerve <= peek_recovery * most_peeks
 
 // The seed decides all that can be seen, and the deal decides only the bags.
@@ -85,17 +89,25 @@ fn Station.everyone(self) -> List<Int> { List.filled_by(@crowd.walkers.size, who
 pub fn Station.vents(self) -> List<Vent> { steam.vents(@shift, @clock) }
 
 fn Station.cloud_over(self, who: Int) -> Vent? {
-  @vents().first_where(vent => vent.hides(@walker(who).position))
+  steam.cloud_at(@shift, @clock, @walker(who).position)
 }
 
 // Whether a traveler is in the steam, or still in the street. No thread can be followed there.
-fn Station.is_hidden(self, who: Int) -> Bool {
-  @walker(who).is_here()
-    and (hall.is_in_street(@walker(who).position) or @cloud_over(who) is not none)
+fn is_hidden(walker: Walker, shift: Shift, clock: Duration) -> Bool {
+  claim never panics
+
+  walker.is_here()
+    and (hall.is_in_street(walker.position)
+      or steam.cloud_at(shift, clock, walker.position) is not none)
 }
 
+fn Station.hides(self, who: Int) -> Bool { is_hidden(@walker(who), @shift, @clock) }
+
 pub fn Station.is_in_sight(self, who: Int) -> Bool {
-  @walker(who).is_here() and not @is_hidden(who)
+  require 0 <= who < @crowd.walkers.size
+  claim never panics
+
+  @walker(who).is_here() and not @hides(who)
 }
 
 // Where the player would say that a traveler is. In steam, that's just the middle of the cloud.
@@ -137,11 +149,19 @@ pub fn Station.unpacked(self) -> List<Int> {
 
 // Returns false, at no cost, if the tag is known or out of sight or there's no peek left.
 pub fn Station.peek(edit self, who: Int) -> Bool {
+  require 0 <= who < @crowd.walkers.size
   claim result == (old (@is_in_sight(who) and @threads()[who] is none and @peeks_left() > 0))
   claim if result { @threads()[who] == @bags()[who] } else { identical(self, old self) }
   claim @bags() == old @bags() and identical(@crowd, old @crowd)
   claim every other in 0..@threads().size {
     (result and other == who) or @threads()[other] == (old @threads())[other]
+  }
+
+  // No tag is read on a train, below the picture or through a cloud.
+  claim if result {
+    @walker(who).is_here()
+      and not (@walker(who).position.y > hall.height)
+      and (every vent in @vents() { not vent.hides(@walker(who).position) })
   }
 
   if not @is_in_sight(who) or @threads()[who] is not none or @peeks_left() == 0 { return false }
@@ -194,13 +214,30 @@ spec fn Event.may_involve(self, who: Int) -> Bool {
   self is :muffled_bump or (self is :bump(a, b, _, _) and (who == a or who == b))
 }
 
+// Whether every bag that had a thread a moment ago still has it, unless its holder is out of sight,
+// or is apologizing just after a bump that was only heard.
+pub spec fn keeps_threads(before: [Int?], after: Station, events: [Event]) -> Bool {
+  every who, bag in after.bags() {
+    not before.has(bag)
+      or after.threads()[who] == bag
+      or after.hides(who)
+      or (events.has(:muffled_bump) and after.walker(who).is_apologizing())
+  }
+}
+
 pub fn Station.advance(edit self, elapsed: Duration) -> List<Event> {
+  // A longer time is taken in several steps, and `step` claims this of each one.
+  claim if elapsed <= longest_step { keeps_threads(old @threads(), self, result) }
   claim keeps_departed(old self, self)
   claim moves_only_bumped(old @bags(), @bags(), result)
   claim reveals_nothing(old @threads(), @threads())
 
   var events = List<Event>(), left = elapsed
   while left > 0s and not @is_over() {
+    invariant if elapsed <= longest_step { keeps_threads(old @threads(), self, events) }
+    invariant left == elapsed or left <= elapsed - longest_step
+    invariant if left == elapsed { identical(self, old self) and events.is_empty() }
+
     events.append(@step(min(left, longest_step)))
     left -= longest_step
   }
@@ -209,26 +246,60 @@ pub fn Station.advance(edit self, elapsed: Duration) -> List<Event> {
 }
 
 fn Station.step(edit self, elapsed: Duration) -> List<Event> {
-  require elapsed > 0s
+  require 0s < elapsed <= longest_step
+  claim keeps_threads(old @threads(), self, result)
   claim keeps_departed(old self, self)
   claim moves_only_bumped(old @bags(), @bags(), result)
   claim reveals_nothing(old @threads(), @threads())
 
-  var events = @run_clocks(elapsed)
-  if @waves_due.first() is some(wave) and wave.at <= @clock { events.push(@admit_next_wave()) }
-  for who in 0..@crowd.walkers.size { @send_to_train(who) }
-  for collision in @crowd.advance(elapsed) { events.push(@swap_bags(collision)) }
-  for who in 0..@crowd.walkers.size {
-    if @is_hidden(who) { @luggage.lose_sight_of(who) }
+  news = @follow_timetable(elapsed)
+  collisions = @move_crowd_and_steam(elapsed)
+  prove keeps_threads(old @threads(), self, [])
+  bumps = @swap_all(collisions)
+  prove if bumps.has(:muffled_bump) { (news + bumps).has(:muffled_bump) }
+  news + bumps
+}
+
+// Blows the whistles, lets in whoever is due, and sends people to their trains.
+fn Station.follow_timetable(edit self, elapsed: Duration) -> List<Event> {
+  require elapsed > 0s
+  spec before = old @bags().size
+  claim keeps_departed(old self, self)
+  claim @bags()[..before] == old @bags() and @threads()[..before] == old @threads()
+  claim every who in before..@threads().size { @threads()[who] is none }
+
+  var events = @run_timers(elapsed)
+  if @waves_due.first() is some(wave) and wave.at <= @clock + elapsed {
+    events.push(@admit_next_wave())
   }
 
+  for who in 0..@crowd.walkers.size { @send_to_train(who) }
   events
 }
 
-fn Station.run_clocks(edit self, elapsed: Duration) -> List<Event> {
-  require elapsed > 0s
+// Whoever ends up out of sight loses their thread, and nobody else does.
+fn Station.move_crowd_and_steam(edit self, elapsed: Duration) -> List<Collision> {
+  require 0s < elapsed <= longest_step
+  claim @bags() == old @bags() and crowd.nobody_comes_back(old @crowd.walkers, @crowd.walkers)
+  claim every collision in result {
+    crowd.is_between_two_here(collision, old @crowd.walkers) and @crowd.both_apologize(collision)
+  }
+
+  claim every who, thread in old @threads() {
+    @threads()[who] == if @hides(who) { none } else { thread }
+  }
 
   @clock += elapsed
+  collisions = @crowd.advance(elapsed)
+  for who, walker in @crowd.walkers {
+    if is_hidden(walker, @shift, @clock) { @luggage.lose_sight_of(who) }
+  }
+
+  collisions
+}
+
+fn Station.run_timers(edit self, elapsed: Duration) -> List<Event> {
+  require elapsed > 0s
 
   // It takes both hands to hold a door.
   if @timetable.held_door is none { @nerve = min(@nerve + elapsed, peek_recovery * most_peeks) }
@@ -254,7 +325,26 @@ fn Station.send_to_train(edit self, who: Int) {
   }
 }
 
+fn Station.swap_all(edit self, collisions: [Collision]) -> List<Event> {
+  proved require every collision in collisions { @crowd.both_apologize(collision) }
+  claim identical(self, Station { ..old self, luggage: @luggage, bump_count: @bump_count })
+  claim every who, bag in old @bags() {
+    @bags()[who] == bag or (any it in collisions { who == it.mover or who == it.other })
+  }
+
+  claim moves_only_bumped(old @bags(), @bags(), result)
+  claim reveals_nothing(old @threads(), @threads())
+  claim every earlier: List<Int?> {
+    if keeps_threads(earlier, old self, []) { keeps_threads(earlier, self, result) }
+  }
+
+  var events = List<Event>()
+  for collision in collisions { events.push(@swap_bags(collision)) }
+  events
+}
+
 fn Station.swap_bags(edit self, collision: Collision) -> Event {
+  claim identical(self, Station { ..old self, luggage: @luggage, bump_count: @bump_count })
   claim @bags()[collision.mover] == old @bags()[collision.other]
   claim @bags()[collision.other] == old @bags()[collision.mover]
   claim every who in 0..@bags().size {
@@ -263,11 +353,25 @@ fn Station.swap_bags(edit self, collision: Collision) -> Event {
 
   claim result.may_involve(collision.mover) and result.may_involve(collision.other)
 
+  // The two threads change hands if the player sees both travelers, and otherwise both are lost.
+  claim (result == :muffled_bump) == (@hides(collision.mover) or @hides(collision.other))
+  claim every who, thread in old @threads() {
+    @threads()[who]
+      == if who != collision.mover and who != collision.other {
+        thread
+      } else if result == :muffled_bump {
+        none
+      } else {
+        (old @threads())[collision.mover + collision.other - who]
+      }
+  }
+
   (a, b) = (collision.mover, collision.other)
   effect = loops.effect_of_bump(@threads(), a, b)
+  is_muffled = @hides(a) or @hides(b)
   @luggage.bump(a, b)
   @bump_count += 1
-  if [a, b].any(who => @is_hidden(who)) {
+  if is_muffled {
     // One bag has gone out of sight and the other came from there, so neither can be followed.
     @luggage.lose_sight_of(a)
     @luggage.lose_sight_of(b)

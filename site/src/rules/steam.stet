@@ -30,3 +30,7 @@ fn pressure_at(clock: Duration) -> Pressure {
 pub fn Vent.hides(self, point: Vector) -> Bool {
   @pressure == :billowing and @center.distance_to(point) < radius
 }
+
+pub fn cloud_at(shift: Shift, clock: Duration, point: Vector) -> Vent? {
+  vents(shift, clock).first_where(vent => vent.hides(point))
+}
