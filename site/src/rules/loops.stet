@@ -2,6 +2,7 @@
 //
 // `threads[who]` is the owner of the bag that `who` is known to hold. Nothing here can see the real
 // bags, so nothing here can give one away.
+part lemmas/loops
 
 // What the player can tell that a bump will do.
 pub type Effect = splits | joins | unsure
@@ -26,6 +27,12 @@ pub fn loop_from(threads: [Int?], start: Int) -> List<Int>? {
     if is_loop(threads, members) and members[0] == start { result == members }
   }
 
+  claim every members: List<Int> {
+    if is_loop(threads, members) and members.has(start) { result is not none }
+  } by {
+    if members.find(start) is some(at) { listed_from(threads, members, at) }
+  }
+
   var path: List<Int> = [start]
   loop {
     // Any loop that begins at `start` has to begin with the path so far.
@@ -42,31 +49,122 @@ pub fn loop_from(threads: [Int?], start: Int) -> List<Int>? {
   }
 }
 
+pub spec fn have_same_members(one: [Int], other: [Int]) -> Bool {
+  (every who in one { other.has(who) }) and (every who in other { one.has(who) })
+}
+
+pub spec fn is_among(members: [Int], loops: [List<Int>]) -> Bool {
+  any listed in loops { have_same_members(listed, members) }
+}
+
+pub spec fn are_apart(loops: [List<Int>]) -> Bool {
+  every a in 0..loops.size {
+    every b in 0..a {
+      every who in loops[a] { not loops[b].has(who) }
+    }
+  }
+}
+
 // Each known loop of two or more, once, starting at its lowest number.
 pub fn mix_ups(threads: [Int?]) -> List<List<Int>> {
   claim every members in result { is_loop(threads, members) and members.size >= 2 }
 
+  // None is left out, and none is listed twice.
+  claim every members: List<Int> {
+    if is_loop(threads, members) and members.size >= 2 { is_among(members, result) }
+  }
+
+  claim are_apart(result)
+
   var found = List<List<Int>>()
   for who in 0..threads.size {
+    invariant every listed in found { is_loop(threads, listed) and listed[0] < who }
+    invariant are_apart(found)
+    invariant every whole: List<Int> {
+      if is_loop(threads, whole) and whole.size >= 2 and (any member in whole { member < who }) {
+        is_among(whole, found)
+      }
+    }
+
     members = loop_from(threads, who) else continue
+    proof is_the_only_loop(threads, members)
     if members.size >= 2 and members.min() == who { found.push(members) }
   }
 
   found
 }
 
-pub fn effect_of_bump(threads: [Int?], a: Int, b: Int) -> Effect {
-  if leads_to(threads, a, b) or leads_to(threads, b, a) { return :splits }
+// Whether these could be all of the tags, going by the threads. No bag has two holders.
+pub spec fn could_be(threads: [Int?], tags: [Int?]) -> Bool {
+  tags.size == threads.size
+    and (every who, thread in threads { thread is none or thread == tags[who] })
+    and (every a in 0..tags.size {
+      every b in 0..a { tags[a] != tags[b] }
+    })
+}
 
-  // A closed loop has no room for anyone else, so the other traveler must be on a different one.
-  is_either_closed = loop_from(threads, a) is not none or loop_from(threads, b) is not none
-  if is_either_closed { :joins } else { :unsure }
+// Whether an effect is right about the loop that `a` is on. `bump_splits` and `bump_joins` show
+// that a bump splits that loop if `b` is on it too, and otherwise joins it to b's.
+pub spec fn is_true_of(effect: Effect, tags: [Int?], a: Int, b: Int) -> Bool {
+  every members: List<Int> {
+    if is_loop(tags, members) and members.has(a) {
+      effect == :unsure or (effect == :splits) == members.has(b)
+    }
+  }
+}
+
+pub fn effect_of_bump(threads: [Int?], a: Int, b: Int) -> Effect {
+  require 0 <= a < threads.size and 0 <= b < threads.size
+
+  // It's right whatever the unread tags may say, and it's sure if either loop is known.
+  claim every tags: List<Int?> {
+    if could_be(threads, tags) { is_true_of(result, tags, a, b) }
+  }
+
+  claim every members: List<Int> {
+    if is_loop(threads, members) and (members.has(a) or members.has(b)) { result != :unsure }
+  }
+
+  // A closed loop has no room for anyone else, so whoever isn't on it must be on a different one.
+  if (loop_from(threads, a) else loop_from(threads, b)) is some(members) {
+    proof known_loop_is_real(threads, members)
+    return if members.has(a) and members.has(b) { :splits } else { :joins }
+  }
+
+  if leads_to(threads, a, b) or leads_to(threads, b, a) { :splits } else { :unsure }
 }
 
 fn leads_to(threads: [Int?], from: Int, to: Int) -> Bool {
+  claim every tags: List<Int?> {
+    every members: List<Int> {
+      if result and could_be(threads, tags) and is_loop(tags, members) {
+        members.has(from) == members.has(to)
+      }
+    }
+  }
+
   var who = from
   for _ in 0..threads.size {
-    who = threads[who] else return false
+    invariant every tags: List<Int?> {
+      every members: List<Int> {
+        if could_be(threads, tags) and is_loop(tags, members) {
+          members.has(from) == members.has(who)
+        }
+      }
+    }
+
+    owner = threads[who] else return false
+    prove every tags: List<Int?> {
+      every members: List<Int> {
+        if could_be(threads, tags) and is_loop(tags, members) {
+          members.has(who) == members.has(owner)
+        }
+      }
+    } by {
+      holder_and_owner_share_a_loop(threads, tags, members, who, owner)
+    }
+
+    who = owner
     if who == to { return true }
   }
 
