@@ -5,10 +5,18 @@ import ./station { Station }
 
 pub type Advice = bump(mover: Int, urgent: Int) | peek(Int) | wait
 
+// Whether two on this known loop haven't heard their whistle. That's all it takes to be nudged,
+// since anyone with a thread is in sight.
 pub spec fn can_split(station: Station, members: [Int]) -> Bool {
   is_loop(station.threads(), members)
-    and station.can_nudge(members[0])
-    and (any at in 1..members.size { station.can_nudge(members[at]) })
+    and not station.walker(members[0]).is_leaving()
+    and (any at in 1..members.size { not station.walker(members[at]).is_leaving() })
+}
+
+pub spec fn is_unread(station: Station, who: Int) -> Bool {
+  require 0 <= who < station.threads().size
+
+  station.can_nudge(who) and station.threads()[who] is none
 }
 
 // With no known loop to split, the best move is to find one.
@@ -22,11 +30,29 @@ pub fn for_station(station: Station) -> Advice {
 
   claim if result is :bump(mover, urgent) {
     mover != urgent
+      and 0 <= mover < station.threads().size
+      and 0 <= urgent < station.threads().size
       and station.can_nudge(mover)
       and station.can_nudge(urgent)
       and (any members: List<Int> {
         is_loop(station.threads(), members) and members[0] == urgent and members.has(mover)
       })
+  }
+
+  // The bump gives the urgent traveler their own bag, unless its holder is leaving.
+  claim if result is :bump(mover, urgent) {
+    every holder, bag in station.bags() {
+      bag != urgent or holder == mover or station.walker(holder).is_leaving()
+    }
+  }
+
+  // It suggests a peek only at an unread tag, and a wait only when there's none to read.
+  claim if result is :peek(who) {
+    0 <= who < station.threads().size and is_unread(station, who)
+  }
+
+  claim if result is :wait {
+    every who in 0..station.threads().size { not is_unread(station, who) }
   }
 
   departures = List.filled_by(station.threads().size, who => {

@@ -47,6 +47,12 @@ pub fn choose(threads: [Int?], departures: [Duration?]) -> Hint? {
     }
   }
 
+  // The partner is the one who has the traveler's bag, unless it's too late for that one.
+  claim if result is some(hint) {
+    threads[hint.partner()] == hint.traveler()
+      or departures[hint.members[hint.members.size - 1]] is none
+  }
+
   var best: Hint? = none
   for who in 0..threads.size {
     invariant every members: List<Int> {

@@ -76,6 +76,9 @@ pub fn Station.name(self, who: Int) -> Str { @cast[who].first_name }
 pub fn Station.peeks_left(self) -> Int { @nerve / peek_recovery }
 
 pub fn Station.time_left(self, who: Int) -> Duration {
+  require 0 <= who < @crowd.walkers.size
+  claim never panics
+
   @timetable.train(@walker(who).platform).time_left
 }
 
@@ -124,6 +127,9 @@ pub fn Station.clear_of_steam(self) -> List<Int> {
 }
 
 pub fn Station.can_nudge(self, who: Int) -> Bool {
+  require 0 <= who < @crowd.walkers.size
+  claim never panics
+
   @is_in_sight(who) and not @walker(who).is_leaving()
 }
 
@@ -171,6 +177,7 @@ pub fn Station.peek(edit self, who: Int) -> Bool {
 }
 
 pub fn Station.nudge(edit self, who: Int, target: Target) {
+  require 0 <= who < @crowd.walkers.size
   claim identical(@luggage, old @luggage)
   claim keeps_departed(old self, self)
 
