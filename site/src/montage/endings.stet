@@ -8,6 +8,15 @@ pub data Ending { key traveler: Character, bag_owner: Character, platform: Platf
 
 // These are in order of platform, and there are none until the shift is over.
 pub fn of(station: Station) -> List<Ending> {
+  claim result.size == if station.is_over() { station.bags().size } else { 0 }
+  claim if station.is_over() {
+    every who, bag in station.bags() {
+      any ending in result {
+        ending.traveler == station.cast[who] and ending.bag_owner == station.cast[bag]
+      }
+    }
+  }
+
   var all = List<Ending>()
   for who, owner in station.unpacked() {
     platform = station.walker(who).platform

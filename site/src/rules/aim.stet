@@ -33,6 +33,11 @@ pub type Forecast = clear | blocked(Int) | bump(Int, Effect)
 
 // What a nudge would do if everyone else stood still, as far as the player can tell.
 pub fn forecast(station: Station, who: Int, target: Target) -> Forecast {
+  // "Splits a loop" and "Joins two loops" are true of the real bags, for the bump that's aimed.
+  claim if result is :bump(other, effect) {
+    target == :person(other) and loops.is_true_of(effect, station.tags(), who, other)
+  }
+
   (from, to) = (station.seen_at(who), end_of(station, target))
   var first: Int? = none, nearest = from.distance_to(to)
   for other in station.in_sight() {

@@ -45,6 +45,9 @@ pub type Station {
 }
   // There's a bag for each traveler, so Luggage's claims are about the people on the floor.
   claim @crowd.walkers.size == @luggage.threads.size
+  // Everyone who has come or is due has a name of their own.
+  claim @crowd.walkers.size + @waves_due.sum(wave => wave.parties.sum()) <= @cast.size
+  claim @cast.all_distinct(character => character)
   // Nobody has a thread while they're out of sight.
   claim every who, walker in @crowd.walkers {
     not is_hidden(walker, @shift, @clock) or @luggage.threads[who] is none
@@ -71,6 +74,14 @@ pub fn Station.new(shift: Shift, seed: Int, deal: Deal) -> Station {
 
 pub fn Station.threads(self) -> [Int?] { @luggage.threads }
 pub spec fn Station.bags(self) -> [Int] { @luggage.bags() }
+
+// The threads that there would be if every tag were read.
+pub spec fn Station.tags(self) -> [Int?] {
+  claim loops.could_be(@threads(), result)
+
+  @bags().map(bag => some(bag))
+}
+
 pub fn Station.walker(self, who: Int) -> read Walker { @crowd.walkers[who] }
 pub fn Station.name(self, who: Int) -> Str { @cast[who].first_name }
 pub fn Station.peeks_left(self) -> Int { @nerve / peek_recovery }
@@ -115,6 +126,9 @@ pub fn Station.is_in_sight(self, who: Int) -> Bool {
 
 // Where the player would say that a traveler is. In steam, that's just the middle of the cloud.
 pub fn Station.seen_at(self, who: Int) -> Vector {
+  require 0 <= who < @crowd.walkers.size
+  claim never panics
+
   if not @walker(who).is_here() { return hall.gate(@walker(who).platform) }
   @cloud_over(who)?.center else @walker(who).position
 }
@@ -359,6 +373,14 @@ fn Station.swap_bags(edit self, collision: Collision) -> Event {
   }
 
   claim result.may_involve(collision.mover) and result.may_involve(collision.other)
+
+  // What's announced is true of the real bags.
+  claim if result is :bump(mover, other, effect, reunited) {
+    mover == collision.mover
+      and other == collision.other
+      and loops.is_true_of(effect, old @tags(), mover, other)
+      and (every who in reunited { (who == mover or who == other) and @bags()[who] == who })
+  }
 
   // The two threads change hands if the player sees both travelers, and otherwise both are lost.
   claim (result == :muffled_bump) == (@hides(collision.mover) or @hides(collision.other))

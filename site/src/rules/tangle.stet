@@ -28,8 +28,23 @@ pub data Thread {
 
 // The known loops that still have someone in the concourse, with the most urgent first.
 pub fn known_loops(station: Station) -> List<Loop> {
+  claim every it in result { loops.is_loop(station.threads(), it.members) }
+  claim every members: List<Int> {
+    if loops.is_loop(station.threads(), members)
+        and members.size >= 2
+        and (any who in members { station.walker(who).is_here() }) {
+      any it in result { loops.have_same_members(it.members, members) }
+    }
+  }
+
   var found = List<Loop>()
-  for members in loops.mix_ups(station.threads()) {
+  mix_ups = loops.mix_ups(station.threads())
+  for done, members in mix_ups {
+    invariant every i in 0..done {
+      (every who in mix_ups[i] { not station.walker(who).is_here() })
+        or (any it in found { it.members == mix_ups[i] })
+    }
+
     if not members.any(who => station.walker(who).is_here()) { continue }
     waiting = members.filter(who => station.can_nudge(who))
     time_left = waiting.map(who => station.time_left(who)).min() else 0s
@@ -49,6 +64,26 @@ fn free_color(others: [Loop], first_member: Int) -> Literal {
 
 // Every known thread between two travelers, unless it's of no more use to anyone who's here.
 pub fn threads(station: Station) -> List<Thread> {
+  // No thread is drawn that the player doesn't know, and only one on a closed loop has a color.
+  claim every thread in result {
+    0 <= thread.holder < station.threads().size and station.threads()[thread.holder] == thread.owner
+  }
+
+  claim every thread in result {
+    thread.color is none
+      or (any members: List<Int> {
+        loops.is_loop(station.threads(), members) and members.has(thread.holder)
+      })
+  }
+
+  // A known thread is drawn for as long as its holder is here, unless it would have no length.
+  claim every holder, tag in station.threads() {
+    if tag is some(owner) and owner != holder and station.walker(holder).is_here() {
+      station.seen_at(holder) == station.seen_at(owner)
+        or (any it in result { it.holder == holder })
+    }
+  }
+
   known = known_loops(station)
   var found = List<Thread>()
   for holder, tag in station.threads() {
