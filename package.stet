@@ -4,9 +4,7 @@ stet 56 sha384:658c0ceddce032c2ec93ad0d6c2df790ca35b82e3f3ce2910de0543e517042ed5
 limits site
   may connect to self
 
-  // A tag is read only through the station, which charges for a peek and waits for the end to unpack.
-  only site/src/rules/station may use site/src/rules/luggage.Luggage.peek
-  only site/src/rules/station may use site/src/rules/luggage.Luggage.unpack
+  // Nothing else may work out the deal, or peek on the player's behalf.
   only site/src/rules/luggage may use site/src/rules/deal.Deal.bags
   only site/src/game, site/src/rules/demo may use site/src/rules/station.Station.peek
 

@@ -9,6 +9,14 @@ import ./panels/departures { Departures }
 import ./panels/desk { Desk }
 import ./panels/menu { PauseMenu, ShiftMenu }
 import ./picture/concourse { Concourse }
+import ./rules/luggage { Luggage }
+import ./rules/station { Station }
+
+// Nothing on the page reads a real bag but a peek and the montage, and only a collision moves one.
+claim never uses Luggage.peek except [Station.peek]
+claim never uses Luggage.unpack except [Station.unpacked]
+claim never uses Luggage.bump except [Station.advance]
+claim never uses Luggage.lose_sight_of except [Station.advance]
 
 with Luck = Dice {}
 
