@@ -146,13 +146,23 @@ test "a bump with someone in the street is only heard, and takes the thread" {
 
 type Move = peek(u8) | nudge(u8, u8) | hold(Platform) | wait
 
-// This model ties what's known to the bags, where the game ties it to their holders.
-test "the threads are just the tags that were read and stayed out of the steam" (
-  seed: u8,
-  moves: List<Move>,
-) {
-  var station = Station(:noon, seed, :shuffled(seed)), tags_read = Set<Int>()
-  _ = station.advance(4s)
+fn real_bags(station: Station) -> List<Int> {
+  List.filled_by(station.threads().size, who => station.luggage.unpack(who))
+}
+
+// Whether a traveler is in the street or the steam, by the README's words and not by `is_in_sight`.
+fn is_covered(station: Station, who: Int) -> Bool {
+  feet = station.walker(who).position
+  feet.y > 620.0
+    or station.vents()
+      .any(vent => vent.pressure == :billowing and vent.center.distance_to(feet) < 95.0)
+}
+
+// Plays the moves beside a model player, who remembers each tag that they read, follows its bag
+// through the bumps that they see, and forgets it if it's covered or turns up somewhere else. The
+// model ties what's known to the bags, where the game ties it to their holders.
+fn play_beside_a_model(edit station: Station, moves: [Move]) {
+  var tags_read = Set<Int>()
   for move in moves {
     count = station.threads().size
     match move {
@@ -163,17 +173,39 @@ test "the threads are just the tags that were read and stayed out of the steam" 
     }
 
     for _ in 0..20 {
-      _ = station.advance(20ms)
-      for who, thread in station.threads() {
-        bag = station.luggage.unpack(who)
-        if station.walker(who).is_here() and not station.is_in_sight(who) {
-          tags_read.swap_remove(bag)
-        }
+      var followed = real_bags(station)
+      for event in station.advance(20ms) {
+        if event is :bump(a, b, _, _) and max(a, b) < followed.size { followed.swap(a, b) }
+      }
 
-        expect thread == if tags_read.has(bag) { some(bag) } else { none }
+      for who, bag in real_bags(station) {
+        if is_covered(station, who) or followed.get(who) != bag { tags_read.swap_remove(bag) }
+        expect station.threads()[who] == if tags_read.has(bag) { some(bag) } else { none }
       }
     }
   }
+}
+
+test "the threads are just the tags that were read and stayed in sight" (
+  seed: u8,
+  moves: List<Move>,
+) {
+  var station = Station(:noon, seed, :shuffled(seed))
+  _ = station.advance(4s)
+  play_beside_a_model(edit station, moves)
+}
+
+test "that holds through a whole shift of peeking and shoving" {
+  set_time_limit(120s)
+  seed = each(0..4)
+  var station = Station(each(:noon, :evening), seed, :shuffled(seed)), rng = random.new(seed)
+  moves = List.filled_by(330, _ => {
+    (a, b) = (u8.wrap(rng.next()), u8.wrap(rng.next()))
+    if rng.chance(0.6) { Move.peek(a) } else { Move.nudge(a, b) }
+  })
+
+  play_beside_a_model(edit station, moves)
+  expect station.is_over() and station.bump_count > 20
 }
 
 test "until a tag is read, nothing that can be seen depends on who has which bag" {
