@@ -111,3 +111,22 @@ test "an aim ends at a pause, and when the traveler's whistle blows" {
   wait(3s)
   expect not is_aiming(tab)
 }
+
+test "a press that's let go after the steam has covered its traveler is no peek" {
+  tab = begin(:noon)
+  wait(3s)
+  first =
+    names(tab).sorted_by(name => (feet(tab, name).0 - 270.0).hypot(feet(tab, name).1 - 410.0))[0]
+  tab.press("shift+{first.first_bytes(1).lower_ascii()}")
+  tab.point_at(css(".concourse"), 270.0, 410.0)
+  tab.pointer_down()
+  tab.pointer_up()
+  wait(2.4s)
+  point_to(tab, first)
+  tab.pointer_down()
+  wait(1.6s)
+  news = tab.texts(css(".news"))
+  tab.pointer_up()
+  expect not names(tab).has(first) and tab.count(css(".thread")) == 0
+  expect tab.name_of(css(".peeks")) == "4 left" and tab.texts(css(".news")) == news
+}

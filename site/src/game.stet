@@ -53,6 +53,8 @@ pub fn resume() {
 }
 
 pub fn peek(who: Int) {
+  // They may have gone out of sight between the press and its release.
+  if not @station.is_in_sight(who) { return }
   if @station.peek(who) { sound.peek() }
   commentary.report_peek(who)
 }
