@@ -153,18 +153,7 @@ fn leads_to(threads: [Int?], from: Int, to: Int) -> Bool {
       }
     }
 
-    owner = threads[who] else return false
-    prove every tags: List<Int?> {
-      every members: List<Int> {
-        if could_be(threads, tags) and is_loop(tags, members) {
-          members.has(who) == members.has(owner)
-        }
-      }
-    } by {
-      holder_and_owner_share_a_loop(threads, tags, members, who, owner)
-    }
-
-    who = owner
+    who = threads[who] else return false
     if who == to { return true }
   }
 

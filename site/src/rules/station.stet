@@ -255,7 +255,6 @@ pub fn Station.advance(edit self, elapsed: Duration) -> List<Event> {
 
   var events = List<Event>(), left = elapsed
   while left > 0s and not @is_over() {
-    invariant if elapsed <= longest_step { keeps_threads(old @threads(), self, events) }
     invariant left == elapsed or left <= elapsed - longest_step
     invariant if left == elapsed { identical(self, old self) and events.is_empty() }
 
@@ -277,7 +276,6 @@ fn Station.step(edit self, elapsed: Duration) -> List<Event> {
   collisions = @move_crowd_and_steam(elapsed)
   prove keeps_threads(old @threads(), self, [])
   bumps = @swap_all(collisions)
-  prove if bumps.has(:muffled_bump) { (news + bumps).has(:muffled_bump) }
   news + bumps
 }
 

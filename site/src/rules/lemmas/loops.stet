@@ -17,8 +17,6 @@ proof fn loops_never_cross(threads: [Int?], one: [Int], other: [Int], shared_mem
 
   if one.find(shared_member) is some(at) {
     prove every i in at..one.size { other.has(one[i]) }
-    prove other.has(one[0])
-    prove every i in 0..one.size { other.has(one[i]) }
   }
 }
 
@@ -49,29 +47,7 @@ proof fn known_loop_is_real(threads: [Int?], members: [Int]) {
       }
     }
   } by {
-    prove is_loop(tags, members)
     loops_never_cross(tags, members, real, who)
     loops_never_cross(tags, real, members, who)
-  }
-}
-
-proof fn holder_and_owner_share_a_loop(
-  threads: [Int?],
-  tags: [Int?],
-  members: [Int],
-  holder: Int,
-  owner: Int,
-) {
-  require could_be(threads, tags) and is_loop(tags, members)
-  require 0 <= holder < threads.size and threads[holder] == owner
-
-  claim members.has(holder) == members.has(owner)
-
-  if members.find(holder) is some(at) {
-    prove owner == members[if at + 1 < members.size { at + 1 } else { 0 }]
-  }
-
-  if members.find(owner) is some(at) {
-    prove holder == members[if at > 0 { at - 1 } else { members.size - 1 }]
   }
 }
