@@ -56,6 +56,8 @@ pub type Station {
 
 // The seed decides all that can be seen, and the deal decides only the bags.
 pub fn Station.new(shift: Shift, seed: Int, deal: Deal) -> Station {
+  claim every who, bag in result.bags() { bag != who and result.threads()[who] is none }
+
   var rng = random.new(seed)
   cast = rng.sample(Character.all, Character.all.size)
   timetable = Timetable(shift.departures())
@@ -109,6 +111,13 @@ fn Station.cloud_over(self, who: Int) -> Vent? {
 // Whether a traveler is in the steam, or still in the street. No thread can be followed there.
 fn is_hidden(walker: Walker, shift: Shift, clock: Duration) -> Bool {
   claim never panics
+
+  // Nothing else hides anyone, or `keeps_threads` would say too little.
+  claim if result {
+    walker.is_here()
+      and (walker.position.y > hall.height
+        or (any vent in steam.vents(shift, clock) { vent.hides(walker.position) }))
+  }
 
   walker.is_here()
     and (hall.is_in_street(walker.position)
@@ -351,6 +360,7 @@ fn Station.swap_all(edit self, collisions: [Collision]) -> List<Event> {
     @bags()[who] == bag or (any it in collisions { who == it.mover or who == it.other })
   }
 
+  claim result.size == collisions.size and @bump_count == (old @bump_count) + collisions.size
   claim moves_only_bumped(old @bags(), @bags(), result)
   claim reveals_nothing(old @threads(), @threads())
   claim every earlier: List<Int?> {
