@@ -1,6 +1,6 @@
 import test_tabs { css, wait }
 import ./luck { Luck }
-import ./playing { LoadedDice, begin, bump, names, tap }
+import ./playing { LoadedDice, begin, bump, names, send_to_the_vent, tap }
 
 with test_tabs, Luck = LoadedDice {}
 
@@ -35,4 +35,25 @@ test "a refused peek says why, and nothing that was said carries over to a new s
   tab.click("Start over")
   expect tab.count(css(".remarks .bubble")) == 0
   expect tab.texts(css(".news")) == ["Rush Hour. All of it, all at once."]
+}
+
+test "a bubble goes into the steam with its speaker" {
+  tab = begin(:noon)
+  wait(3s)
+  first = send_to_the_vent(tab)
+  wait(2.4s)
+  tap(tab, first)
+  expect tab.count(css(".remarks .bubble")) == 1
+  wait(1s)
+  expect not names(tab).has(first) and tab.count(css(".remarks .bubble")) == 0
+}
+
+test "a bump across a loop of four is announced as a split" {
+  tab = begin(:dawn)
+  wait(36s)
+  [_, _, _, a, b, c, d] = names(tab) else panic("seven are here")
+  for name in [a, b, c, d] { tap(tab, name) }
+  bump(tab, a, c)
+  expect tab.texts(css(".news")) == ["{a} bumped into {c}. That split a loop in two."]
+  expect tab.texts(css(".loop .members")).sorted() == ["{a} → {d} ↺", "{b} → {c} ↺"].sorted()
 }

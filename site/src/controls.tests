@@ -1,6 +1,6 @@
 import test_tabs { BrowserTab, css, wait }
 import ./luck { Luck }
-import ./playing { LoadedDice, begin, bump, feet, names, tag }
+import ./playing { LoadedDice, begin, bump, feet, names, send_to_the_vent, tag }
 
 with test_tabs, Luck = LoadedDice {}
 
@@ -115,12 +115,7 @@ test "an aim ends at a pause, and when the traveler's whistle blows" {
 test "a press that's let go after the steam has covered its traveler is no peek" {
   tab = begin(:noon)
   wait(3s)
-  first =
-    names(tab).sorted_by(name => (feet(tab, name).0 - 270.0).hypot(feet(tab, name).1 - 410.0))[0]
-  tab.press("shift+{first.first_bytes(1).lower_ascii()}")
-  tab.point_at(css(".concourse"), 270.0, 410.0)
-  tab.pointer_down()
-  tab.pointer_up()
+  first = send_to_the_vent(tab)
   wait(2.4s)
   point_to(tab, first)
   tab.pointer_down()

@@ -90,6 +90,7 @@ test "whoever the steam hides comes out of it with an unread tag" {
 
   wait(1.6s)
   expect tab.count(css(".cloud.billowing")) == 1 and not names(tab).has(first)
+  expect tab.count(css("[data-name={first}]")) == 0 and tab.count(css(".thread")) == 0
   wait(4s)
   expect tag(tab, first) == "?" and tab.count(css(".thread")) == 0
 }
