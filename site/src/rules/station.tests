@@ -144,6 +144,39 @@ test "a bump with someone in the street is only heard, and takes the thread" {
   expect station.threads() == [none, none, none]
 }
 
+// Up to six who are known to have their own bags, at these spots and for these trains. No whistle
+// blows and nobody arrives for 22 seconds.
+fn homeward(seed: Int, party: [(Vector, Platform)]) -> Station {
+  var station = Station(:morning, seed, :in_order)
+  for (a, b) in [(0, 1), (0, 2), (0, 3), (4, 5)] { station.luggage.bump(a, b) }
+  for who in 0..6 {
+    station.luggage.peek(who)
+    station.crowd.walkers[who] = match party.get(who) {
+      some((position, platform)) => Walker { position, platform }
+      none => Walker { position: hall.top_left, platform: :one, plan: :gone }
+    }
+  }
+
+  station
+}
+
+test "three whose ways to their trains cross don't block each other for good" {
+  var station = homeward(1, [
+    (Vector { x: 472.4, y: 150.0 }, :four),
+    (Vector { x: 486.3, y: 195.9 }, :two),
+    (Vector { x: 438.2, y: 186.8 }, :three),
+  ])
+
+  expect station.advance(10s).is_empty() and station.is_deserted()
+}
+
+test "nor do two who meet along the wall, on a fast screen" {
+  var station =
+    homeward(1, [(Vector { x: 842.0, y: 150.0 }, :three), (Vector { x: 788.0, y: 150.0 }, :four)])
+  for _ in 0..5000 { expect station.advance(2ms).is_empty() }
+  expect station.is_deserted()
+}
+
 type Move = peek(u8) | nudge(u8, u8) | hold(Platform) | wait
 
 fn real_bags(station: Station) -> List<Int> {
