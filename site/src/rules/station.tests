@@ -177,6 +177,25 @@ test "nor do two who meet along the wall, on a fast screen" {
   expect station.is_deserted()
 }
 
+test "however they're huddled, those who have their own bags all board without a bump" (seed: u16) {
+  set_time_limit(120s)
+  var rng = random.new(seed), party = List<(Vector, Platform)>()
+  corner = Vector { x: F64(rng.between(0, 800)), y: F64(rng.between(110, 300)) }
+  for _ in 0..12 {
+    spot = hall.nearest_on_floor(corner + Vector { x: rng.float(), y: rng.float() } * 140.0)
+    if party.all(other => other.0.distance_to(spot) >= 40.0) {
+      party.push((spot, Platform.all[rng.below(4)]))
+    }
+  }
+
+  // It takes eight seconds to cross an empty hall.
+  var station = homeward(seed, party)
+  frame = 1ms * rng.between(2, 20)
+  while not station.is_deserted() {
+    expect station.advance(frame).is_empty() and station.clock < 20s
+  }
+}
+
 type Move = peek(u8) | nudge(u8, u8) | hold(Platform) | wait
 
 fn real_bags(station: Station) -> List<Int> {
