@@ -72,7 +72,7 @@ pub fn Crowd.advance(edit self, elapsed: Duration) -> List<Collision> {
 
 pub fn Crowd.goal(self, who: Int) -> Vector {
   match @walkers[who].plan {
-    :enter(spot) | :stroll(spot) | :drift(spot) | :nudged(:spot(spot)) => spot
+    :enter(spot) | :stroll(spot) | :drift(spot) | :make_way(spot) | :nudged(:spot(spot)) => spot
     :nudged(:person(other)) => @walkers[other].position
     :board | :run => hall.door(@walkers[who].platform)
     :rest(_) | :gone => @walkers[who].position
@@ -120,8 +120,17 @@ fn Crowd.walk(edit self, who: Int, elapsed: Duration) -> List<Int> {
   stride = plan.speed * elapsed.float_seconds()
   heading = @heading(who)
   next = step_from(here, heading * stride)
-  if plan.is_careful and not @approached(who, next, personal_space).is_empty() {
-    if plan is :stroll(_) | :enter(_) { @walkers[who].plan = :rest(500ms) }
+  is_blocked = plan.is_careful and not @approached(who, next, personal_space).is_empty()
+
+  // Those who board would wait for each other forever, so one who gets no nearer steps aside.
+  goal = @goal(who)
+  if plan is :board and (is_blocked or next.distance_to(goal) >= here.distance_to(goal)) {
+    @walkers[who].plan = :make_way(@spot_beside(here))
+    return []
+  }
+
+  if is_blocked {
+    @walkers[who].plan = :rest(500ms)
     return []
   }
 
@@ -192,6 +201,11 @@ pub fn Crowd.quiet_spot(edit self) -> Vector {
 fn Crowd.quiet_spot_near(edit self, here: Vector) -> Vector {
   nearest = @random_spots(30).sorted_by(spot => spot.distance_to(here))
   @roomiest(nearest[..8])
+}
+
+fn Crowd.spot_beside(edit self, here: Vector) -> Vector {
+  offset = Vector { x: F64(@rng.between(-50, 50)), y: F64(@rng.between(-50, 50)) }
+  hall.nearest_on_floor(here + offset)
 }
 
 // Heading for wherever is farthest from everyone keeps the crowd spread out.

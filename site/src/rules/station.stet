@@ -346,7 +346,7 @@ fn Station.send_to_train(edit self, who: Int) {
   @crowd.walkers[who].plan = match plan {
     :gone => return
     _ if @time_left(who) <= 0s => :run
-    :nudged(_) => return
+    :nudged(_) | :make_way(_) => return
     _ if @is_sorted(who) => :board
     :board => :rest(1s)
     else => return
