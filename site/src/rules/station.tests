@@ -144,6 +144,13 @@ test "a bump with someone in the street is only heard, and takes the thread" {
   expect station.threads() == [none, none, none]
 }
 
+test "a nudge stops at the first traveler, though the same stride would have reached another" {
+  var station = posed(:dawn, [(373.0, 438.0), (200.0, 400.0), (400.0, 400.0)])
+  expect station.peek(1) and aim.forecast(station, 1, :person(2)) == :bump(2, :splits)
+  station.nudge(1, :person(2))
+  expect station.advance(1s) == [:bump(1, 2, :splits, [2])]
+}
+
 // Up to six who are known to have their own bags, at these spots and for these trains. No whistle
 // blows and nobody arrives for 22 seconds.
 fn homeward(seed: Int, party: [(Vector, Platform)]) -> Station {
