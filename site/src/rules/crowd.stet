@@ -43,6 +43,15 @@ pub fn Crowd.advance(edit self, elapsed: Duration) -> List<Collision> {
     every collision in result { @both_apologize(collision) }
   }
 
+  // A collision stops both travelers, so neither runs into anyone else, or into the other again.
+  claim if elapsed < apology_time {
+    every later, collision in result {
+      every earlier in 0..later {
+        collision.mover != result[earlier].mover and collision.mover != result[earlier].other
+      }
+    }
+  }
+
   var collisions = List<Collision>()
   for who in 0..@walkers.size {
     invariant nobody_comes_back(old @walkers, @walkers)

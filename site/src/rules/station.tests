@@ -151,6 +151,24 @@ test "a nudge stops at the first traveler, though the same stride would have rea
   expect station.advance(1s) == [:bump(1, 2, :splits, [2])]
 }
 
+test "if everyone else stands still, a nudge hits just whom the forecast named" (seed: u16) {
+  var rng = random.new(seed), spots: List<(F64, F64)> = [(200.0, 400.0)]
+  while spots.size < 6 {
+    (x, y) = (300.0 + 160.0 * rng.float(), 320.0 + 160.0 * rng.float())
+    if spots.all(other => (other.0 - x).hypot(other.1 - y) >= 40.0) { spots.push((x, y)) }
+  }
+
+  for target in 1..6 {
+    var station = posed(:morning, spots), events = List<Event>()
+    (:blocked(named) | :bump(named, _)) =
+      aim.forecast(station, 0, :person(target)) else panic("a traveler is aimed at")
+    station.nudge(0, :person(target))
+    frame = 1ms * rng.between(2, 20)
+    while station.clock < 2s { events.append(station.advance(frame)) }
+    expect events == [:bump(0, named, :unsure, [])]
+  }
+}
+
 // Up to six who are known to have their own bags, at these spots and for these trains. No whistle
 // blows and nobody arrives for 22 seconds.
 fn homeward(seed: Int, party: [(Vector, Platform)]) -> Station {
