@@ -1,5 +1,5 @@
 // Working out what the player is pointing at, and what a nudge there would do.
-import ./crowd { contact }
+import ./crowd { walk_until_contact }
 import ./hall
 import ./loops { Effect }
 import ./station { Station }
@@ -48,12 +48,4 @@ pub fn forecast(station: Station, who: Int, target: Target) -> Forecast {
   struck = first else return :clear
   if target != :person(struck) { return :blocked(struck) }
   :bump(struck, loops.effect_of_bump(station.threads(), who, struck))
-}
-
-// How far someone gets before touching a bystander, or none if they'd pass by or walk away.
-fn walk_until_contact(from: Vector, to: Vector, bystander: Vector) -> F64? {
-  ahead = (to - from).unit()
-  (along, aside) = ((bystander - from).dot(ahead), (bystander - from).dot(ahead.turned()))
-  if along <= 0.0 or aside.abs() >= contact { return none }
-  along - (contact * contact - aside * aside).sqrt()
 }

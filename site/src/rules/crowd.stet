@@ -4,8 +4,8 @@ import ./hall
 import ./vector { Vector }
 import ./walker { Walker, apology_time }
 
-// Two travelers collide when one steps this near to the other.
-pub const contact = 40.0
+// Two travelers collide when one would step nearer than this to the other.
+const contact = 40.0
 
 const personal_space = 48.0
 const dodge_range = 85.0
@@ -71,8 +71,8 @@ pub fn Crowd.advance(edit self, elapsed: Duration) -> List<Collision> {
       @step_back(who, elapsed)
     } else if @walkers[who].plan is :rest(time_left) {
       @rest(who, time_left - elapsed)
-    } else {
-      for other in @walk(who, elapsed) { collisions.push(Collision { mover: who, other }) }
+    } else if @walk(who, elapsed) is some(other) {
+      collisions.push(Collision { mover: who, other })
     }
   }
 
@@ -109,16 +109,16 @@ fn Crowd.rest(edit self, who: Int, time_left: Duration) {
 }
 
 // Returns whoever this step ran into.
-fn Crowd.walk(edit self, who: Int, elapsed: Duration) -> List<Int> {
+fn Crowd.walk(edit self, who: Int, elapsed: Duration) -> Int? {
   require @walkers[who].is_here()
   claim nobody_comes_back(old @walkers, @walkers)
-  claim every other in result {
+  claim if result is some(other) {
     is_between_two_here(Collision { mover: who, other }, old @walkers)
   }
 
   claim every anyone in 0..@walkers.size {
     @walkers[anyone].apology_left
-      == if result.has(anyone) or (anyone == who and result.size > 0) {
+      == if result == anyone or (anyone == who and result is not none) {
         apology_time
       } else {
         (old @walkers)[anyone].apology_left
@@ -135,25 +135,50 @@ fn Crowd.walk(edit self, who: Int, elapsed: Duration) -> List<Int> {
   goal = @goal(who)
   if plan is :board and (is_blocked or next.distance_to(goal) >= here.distance_to(goal)) {
     @walkers[who].plan = :make_way(@spot_beside(here))
-    return []
+    return none
   }
 
   if is_blocked {
     @walkers[who].plan = :rest(500ms)
-    return []
+    return none
   }
 
-  struck = @approached(who, next, contact)
-  @walkers[who].position = next
-  if heading.x.abs() > 0.2 { @walkers[who].faces_left = heading.x < 0.0 }
-  for other in struck {
+  // A step that ends in a collision isn't taken, so it can't reach anyone beyond.
+  if not plan.is_careful and @first_in_the_way(who, next) is some(other) {
     there = @walkers[other].position
     @walkers[who].apologize_to(there)
-    @walkers[other].apologize_to(next)
+    @walkers[other].apologize_to(here)
+    return other
   }
 
-  if struck.is_empty() { @stop_if_arrived(who, stride) }
-  struck
+  @walkers[who].position = next
+  if heading.x.abs() > 0.2 { @walkers[who].faces_left = heading.x < 0.0 }
+  @stop_if_arrived(who, stride)
+  none
+}
+
+fn Crowd.first_in_the_way(self, who: Int, next: Vector) -> Int? {
+  claim if result is some(other) {
+    0 <= other < @walkers.size and other != who and @walkers[other].is_here()
+  }
+
+  here = @walkers[who].position
+  var first: Int? = none, nearest = here.distance_to(next)
+  for other, walker in @walkers {
+    if other == who or not walker.is_here() { continue }
+    walk = walk_until_contact(here, next, walker.position) else continue
+    if walk < nearest { (first, nearest) = (other, walk) }
+  }
+
+  first
+}
+
+// How far someone gets before touching a bystander, or none if they'd pass by or walk away.
+pub fn walk_until_contact(from: Vector, to: Vector, bystander: Vector) -> F64? {
+  ahead = (to - from).unit()
+  (along, aside) = ((bystander - from).dot(ahead), (bystander - from).dot(ahead.turned()))
+  if along <= 0.0 or aside.abs() >= contact { return none }
+  along - (contact * contact - aside * aside).sqrt()
 }
 
 fn Crowd.stop_if_arrived(edit self, who: Int, stride: F64) {
@@ -166,8 +191,7 @@ fn Crowd.stop_if_arrived(edit self, who: Int, stride: F64) {
   }
 }
 
-// Those who'd be within `range` of a step to `next`, and nearer than they are now. Stepping away
-// from someone doesn't count, which is why one collision is never taken for two.
+// Those who'd be within `range` of a step to `next`, and nearer than they are now.
 fn Crowd.approached(self, who: Int, next: Vector, range: F64) -> List<Int> {
   claim every other in result {
     0 <= other < @walkers.size and other != who and @walkers[other].is_here()

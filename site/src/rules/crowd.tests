@@ -16,6 +16,15 @@ fn run_for(edit crowd: Crowd, time: Duration) -> List<(Int, Int)> {
   pairs
 }
 
+fn walk_past(x: F64, y: F64) -> F64? {
+  walk_until_contact(Vector {}, Vector { x: 300.0 }, Vector { x, y })
+}
+
+expect walk_past(100.0, 0.0) == 60.0
+expect walk_past(100.0, -24.0) == 68.0
+expect walk_past(100.0, 40.0) is none
+expect walk_past(-20.0, 0.0) is none
+
 test "two who walk into each other collide once, and step apart" {
   var crowd =
     crowd_of([at(200.0, 300.0, :nudged(:person(1))), at(400.0, 300.0, :nudged(:person(0)))])
@@ -45,25 +54,30 @@ test "someone who has gone through their door can't be hit" {
   expect crowd.walkers[1].plan is :rest(_)
 }
 
-test "nobody gets within reach of another without a collision" (seed: u16) {
+test "nobody overlaps another, and only those who are about to can collide" (seed: u16) {
   var crowd = Crowd { rng: random.new(seed) }
   for who in 0..4 {
     position = crowd.quiet_spot()
     crowd.walkers.push(Walker { position, platform: :two, plan: :nudged(:person((who + 1) % 4)) })
   }
 
+  var collision_count = 0
   for _ in 0..150 {
-    before = crowd.walkers.map(walker => walker.position)
     pairs = run_for(edit crowd, 20ms)
+    collision_count += pairs.size
     for a, walker in crowd.walkers {
       for b in 0..a {
-        is_touching = walker.position.distance_to(crowd.walkers[b].position) < 40.0
-        if is_touching and before[a].distance_to(before[b]) >= 40.0 {
-          expect pairs.count(pair => pair == (a, b) or pair == (b, a)) == 1
-        }
+        gap = walker.position.distance_to(crowd.walkers[b].position)
+        expect gap >= 40.0
+
+        // A stride is under 4, and a step back is under 2.
+        expect pairs.count(pair => pair == (a, b) or pair == (b, a))
+          <= if gap < 46.0 { 1 } else { 0 }
       }
     }
   }
+
+  expect collision_count > 0
 }
 
 test "strollers go on using the whole hall, and don't gather in the middle" {
