@@ -21,6 +21,11 @@ test "someone who has left is never part of a hint" {
   expect pair([1, 0], [10s, none]) is none
 }
 
+test "if the most urgent traveler's bag has gone, the hint helps someone else on that loop" {
+  // Only 3's bag can still get home, and 0 would leave with it in five seconds.
+  expect pair([1, 2, 3, 4, 0], [5s, none, 30s, 30s, none]) == some((3, 2))
+}
+
 test "there's no hint without a known mix-up" {
   expect pair([], []) is none
   expect pair([0, none, none], [1s, 2s, 3s]) is none
