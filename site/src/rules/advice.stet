@@ -46,6 +46,13 @@ pub fn for_station(station: Station) -> Advice {
     }
   }
 
+  // If the bump gets nobody their bag, then neither of the two bags could have got home anyway.
+  claim if result is :bump(mover, urgent) {
+    station.bags()[mover] == urgent
+      or station.bags()[urgent] == mover
+      or (every who in [mover, urgent] { station.walker(station.bags()[who]).is_leaving() })
+  }
+
   // It suggests a peek only at an unread tag, and a wait only when there's none to read.
   claim if result is :peek(who) {
     0 <= who < station.threads().size and is_unread(station, who)

@@ -18,6 +18,15 @@ pub spec fn can_split(threads: [Int?], departures: [Duration?], members: [Int]) 
     and (any at in 1..members.size { departures[members[at]] is not none })
 }
 
+// Whether one of these has another's bag, and it isn't too late for either.
+spec fn can_reunite(threads: [Int?], departures: [Duration?], members: [Int]) -> Bool {
+  any holder in members {
+    threads.get(holder) is some(some(owner))
+      and departures.get(holder) is some(some(_))
+      and departures.get(owner) is some(some(_))
+  }
+}
+
 pub spec fn is_no_later(a: Duration?, b: Duration?) -> Bool {
   a is some(first) and b is some(second) and first <= second
 }
@@ -51,6 +60,11 @@ pub fn choose(threads: [Int?], departures: [Duration?]) -> Hint? {
   claim if result is some(hint) {
     threads[hint.partner()] == hint.traveler()
       or departures[hint.members[hint.members.size - 1]] is none
+  }
+
+  // If any bump on that loop would give someone their own bag, then this one does.
+  claim if result is some(hint) and can_reunite(threads, departures, hint.members) {
+    threads[hint.partner()] == hint.traveler() or threads[hint.traveler()] == hint.partner()
   }
 
   var best: Hint? = none
