@@ -32,8 +32,8 @@ fn prompt() -> Text {
     none => "Tap a traveler to peek at their tag. Drag one into another to swap their bags."
     some(:wait) => "There's nothing to untangle just now."
     some(:peek(who)) => "Tap {game.station.name(who)} to peek at the tag, and follow the thread until it makes a loop."
-    some(:bump(mover, urgent)) => {
-      pair = "{game.station.name(mover)} into {game.station.name(urgent)}"
+    some(:bump(mover, target, urgent)) => {
+      pair = "{game.station.name(mover)} into {game.station.name(target)}"
       platform = game.station.walker(urgent).platform.number()
       "Drag {pair} to split the known loop that departs first, from platform {platform}."
     }

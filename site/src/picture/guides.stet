@@ -16,9 +16,9 @@ pub view Paths() {
   }
   <g class="hint">
     match game.hint {
-      some(:bump(mover, urgent)) => {
+      some(:bump(mover, target, _)) => {
         <Ring at={game.station.seen_at(mover)}/>
-        <Route from={game.station.seen_at(mover)} to={game.station.seen_at(urgent)}/>
+        <Route from={game.station.seen_at(mover)} to={game.station.seen_at(target)}/>
       }
       some(:peek(who)) => <Ring at={game.station.seen_at(who)}/>
       else => {}

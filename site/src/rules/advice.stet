@@ -3,7 +3,8 @@ import ./hint
 import ./loops { is_loop }
 import ./station { Station }
 
-pub type Advice = bump(mover: Int, urgent: Int) | peek(Int) | wait
+// `urgent` is the first to leave of those on the loop that the bump splits.
+pub type Advice = bump(mover: Int, target: Int, urgent: Int) | peek(Int) | wait
 
 // Whether two on this known loop haven't heard their whistle. That's all it takes to be nudged,
 // since anyone with a thread is in sight.
@@ -24,33 +25,39 @@ pub fn for_station(station: Station) -> Advice {
   // These are `hint.choose`'s promises, in terms of the station's own clocks.
   claim every members: List<Int> {
     if can_split(station, members) {
-      result is :bump(_, urgent) and station.time_left(urgent) <= station.time_left(members[0])
+      result is :bump(_, _, urgent) and station.time_left(urgent) <= station.time_left(members[0])
     }
   }
 
-  claim if result is :bump(mover, urgent) {
-    mover != urgent
-      and 0 <= mover < station.threads().size
-      and 0 <= urgent < station.threads().size
-      and station.can_nudge(mover)
-      and station.can_nudge(urgent)
+  claim if result is :bump(mover, target, urgent) {
+    mover != target
+      and (every who in [mover, target, urgent] {
+        0 <= who < station.threads().size and station.can_nudge(who)
+      })
       and (any members: List<Int> {
-        is_loop(station.threads(), members) and members[0] == urgent and members.has(mover)
+        is_loop(station.threads(), members)
+          and members[0] == urgent
+          and members.has(mover)
+          and members.has(target)
       })
   }
 
   // The bump gives the urgent traveler their own bag, unless its holder is leaving.
-  claim if result is :bump(mover, urgent) {
+  claim if result is :bump(mover, target, urgent) {
     every holder, bag in station.bags() {
-      bag != urgent or holder == mover or station.walker(holder).is_leaving()
+      bag != urgent or (holder == mover and target == urgent) or station.walker(holder).is_leaving()
     }
   }
 
-  // If the bump gets nobody their bag, then neither of the two bags could have got home anyway.
-  claim if result is :bump(mover, urgent) {
-    station.bags()[mover] == urgent
-      or station.bags()[urgent] == mover
-      or (every who in [mover, urgent] { station.walker(station.bags()[who]).is_leaving() })
+  // If the bump gets nobody their bag, then no bag on that loop could have got home anyway.
+  claim if result is :bump(mover, target, urgent) and station.bags()[mover] != target {
+    every members: List<Int> {
+      if is_loop(station.threads(), members) and members[0] == urgent {
+        every who in members {
+          station.walker(who).is_leaving() or station.walker(station.bags()[who]).is_leaving()
+        }
+      }
+    }
   }
 
   // It suggests a peek only at an unread tag, and a wait only when there's none to read.
@@ -67,7 +74,7 @@ pub fn for_station(station: Station) -> Advice {
   })
 
   if hint.choose(station.threads(), departures) is some(split) {
-    return :bump(split.partner(), split.traveler())
+    return :bump(split.mover, split.target, split.urgent())
   }
 
   unread =

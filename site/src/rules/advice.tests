@@ -9,8 +9,9 @@ test "the advice follows a thread until it closes, and then splits the loop" {
   _ = station.peek(0)
 
   first_to_leave = station.crowd.walkers.find_where(walker => walker.platform == :one)
-  expect for_station(station) is :bump(mover, urgent)
+  expect for_station(station) is :bump(mover, target, urgent)
     and first_to_leave == urgent
+    and target == urgent
     and station.threads()[mover] == urgent
 }
 
@@ -19,7 +20,7 @@ fn obey(shift: Shift, seed: Int, pace: Duration) -> Int {
   var station = Station(shift, seed, :shuffled(seed))
   while not station.is_over() {
     match for_station(station) {
-      :bump(mover, urgent) => station.nudge(mover, :person(urgent))
+      :bump(mover, target, _) => station.nudge(mover, :person(target))
       :peek(who) => _ = station.peek(who)
       :wait => {}
     }

@@ -20,7 +20,7 @@ expect loops.mix_ups(opening().threads()).size == 3
 
 pub fn take_turn(edit station: Station) {
   match advice.for_station(station) {
-    :bump(mover, urgent) => station.nudge(mover, :person(urgent))
+    :bump(mover, target, _) => station.nudge(mover, :person(target))
     :peek(who) => _ = station.peek(who)
     :wait => return
   }

@@ -4,11 +4,10 @@
 // running for the train, since it's too late to help them.
 import ./loops { is_loop, loop_from }
 
-// A bump between `members[0]`, who is the most pressed for time, and `members[partner_at]`.
-pub data Hint { members: List<Int>, partner_at: Int } where 0 < partner_at < members.size
+// A bump between two of a loop's members. The loop is listed from the one most pressed for time.
+pub data Hint { members: List<Int>, mover: Int, target: Int } where members.size >= 2
 
-pub fn Hint.traveler(self) -> Int { @members[0] }
-pub fn Hint.partner(self) -> Int { @members[@partner_at] }
+pub fn Hint.urgent(self) -> Int { @members[0] }
 
 // Whether this is a known loop whose first member could still be bumped into another of them.
 pub spec fn can_split(threads: [Int?], departures: [Duration?], members: [Int]) -> Bool {
@@ -37,64 +36,73 @@ pub fn choose(threads: [Int?], departures: [Duration?]) -> Hint? {
   // The two are on one known loop, so `loops.bump_splits` applies, and both are still here.
   claim if result is some(hint) {
     is_loop(threads, hint.members)
-      and hint.traveler() != hint.partner()
-      and departures[hint.traveler()] is not none
-      and departures[hint.partner()] is not none
+      and hint.mover != hint.target
+      and (every who in [hint.urgent(), hint.mover, hint.target] {
+        hint.members.has(who) and departures[who] is not none
+      })
   }
 
   // There's a hint whenever a loop can be split, and nobody on such a loop leaves any earlier.
   claim every members: List<Int> {
     if can_split(threads, departures, members) {
-      result is some(hint) and is_no_later(departures[hint.traveler()], departures[members[0]])
+      result is some(hint) and is_no_later(departures[hint.urgent()], departures[members[0]])
     }
   }
 
   // It never takes anyone's own bag away, or gambles on a tag that's unread.
   claim if result is some(hint) {
-    every who in [hint.traveler(), hint.partner()] {
-      threads[who] is not none and threads[who] != who
-    }
+    every who in [hint.mover, hint.target] { threads[who] is not none and threads[who] != who }
   }
 
-  // The partner is the one who has the traveler's bag, unless it's too late for that one.
+  // The urgent traveler gets their bag, unless it's too late for its holder.
   claim if result is some(hint) {
-    threads[hint.partner()] == hint.traveler()
+    (hint.target == hint.urgent() and threads[hint.mover] == hint.urgent())
       or departures[hint.members[hint.members.size - 1]] is none
   }
 
   // If any bump on that loop would give someone their own bag, then this one does.
-  claim if result is some(hint) and can_reunite(threads, departures, hint.members) {
-    threads[hint.partner()] == hint.traveler() or threads[hint.traveler()] == hint.partner()
+  claim every members: List<Int> {
+    if result is some(hint) and is_loop(threads, members) and members[0] == hint.urgent() {
+      threads[hint.mover] == hint.target or not can_reunite(threads, departures, members)
+    }
   }
 
   var best: Hint? = none
   for who in 0..threads.size {
     invariant every members: List<Int> {
       if can_split(threads, departures, members) and members[0] < who {
-        best is some(hint) and is_no_later(departures[hint.traveler()], departures[members[0]])
+        best is some(hint) and is_no_later(departures[hint.urgent()], departures[members[0]])
       }
     }
 
     time_left = departures[who] else continue
-    if best is some(hint) and departures[hint.traveler()] is some(least) and least <= time_left {
+    if best is some(hint) and departures[hint.urgent()] is some(least) and least <= time_left {
       continue
     }
 
     members = loop_from(threads, who) else continue
-    partner_at = find_partner(members, departures) else continue
-    best = Hint { members, partner_at }
+    pair = find_pair(members, departures)
+    prove if can_split(threads, departures, members) { pair is not none }
+    (mover, target) = pair else continue
+    best = Hint { members, mover, target }
   }
 
   best
 }
 
-// The last member has the first one's bag, which makes them the best partner. Failing that, the
-// nearest one along the loop may at least get their own back.
-fn find_partner(members: [Int], departures: [Duration?]) -> Int? {
+// Each member has the next one's bag, and the last has the first one's. So the best bump is between
+// the last and the first, and the next best is between any two neighbors.
+fn find_pair(members: [Int], departures: [Duration?]) -> (Int, Int)? {
   last = members.size - 1
-  if last > 0 and departures[members[last]] is not none { return last }
+  if last > 0 and departures[members[last]] is not none { return (members[last], members[0]) }
   for at in 1..last {
-    if departures[members[at]] is not none { return at }
+    (holder, owner) = (members[at - 1], members[at])
+    if departures[holder] is not none and departures[owner] is not none { return (holder, owner) }
+  }
+
+  // No bag on this loop can get home, though it may still be split.
+  for at in 1..last {
+    if departures[members[at]] is not none { return (members[at], members[0]) }
   }
 
   none

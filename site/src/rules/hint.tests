@@ -1,7 +1,7 @@
 import random
 
 fn pair(threads: List<Int?>, departures: List<Duration?>) -> (Int, Int)? {
-  choose(threads, departures).map(hint => (hint.traveler(), hint.partner()))
+  choose(threads, departures).map(hint => (hint.target, hint.mover))
 }
 
 test "the loop with the earliest departure comes first, and that traveler gets their bag" {
@@ -17,13 +17,17 @@ test "a tie goes to whoever arrived first" {
 }
 
 test "someone who has left is never part of a hint" {
-  expect pair([1, 2, 0], [10s, 20s, none]) == some((0, 1))
+  expect pair([1, 2, 0], [10s, 20s, none]) == some((1, 0))
   expect pair([1, 0], [10s, none]) is none
 }
 
 test "if the most urgent traveler's bag has gone, the hint helps someone else on that loop" {
   // Only 3's bag can still get home, and 0 would leave with it in five seconds.
   expect pair([1, 2, 3, 4, 0], [5s, none, 30s, 30s, none]) == some((3, 2))
+}
+
+test "the most urgent loop is split even if no bag on it can get home" {
+  expect pair([1, 2, 3, 0, 5, 4], [5s, none, 30s, none, 9s, 9s]) == some((0, 2))
 }
 
 test "there's no hint without a known mix-up" {
@@ -39,7 +43,7 @@ test "following the hints gives everyone their own bag" (seed: u32) {
   for _ in threads { departures.push(1s * rng.below(5)) }
 
   for _ in 0..7 {
-    if choose(threads, departures) is some(hint) { threads.swap(hint.traveler(), hint.partner()) }
+    if choose(threads, departures) is some(hint) { threads.swap(hint.mover, hint.target) }
   }
 
   expect threads == [0, 1, 2, 3, 4, 5, 6, 7]
