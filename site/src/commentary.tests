@@ -1,6 +1,6 @@
 import test_tabs { css, wait }
 import ./luck { Luck }
-import ./playing { LoadedDice, begin, bump, names, send_to_the_vent, tap }
+import ./playing { LoadedDice, begin, bump, names, send_to_the_vent, tag, tap }
 
 with test_tabs, Luck = LoadedDice {}
 
@@ -46,6 +46,18 @@ test "a bubble goes into the steam with its speaker" {
   expect tab.count(css(".remarks .bubble")) == 1
   wait(1s)
   expect not names(tab).has(first) and tab.count(css(".remarks .bubble")) == 0
+}
+
+test "a bubble stops naming a bag once a bump that's only heard has taken it"
+    with Luck = LoadedDice { seed: 0 } {
+  tab = begin(:noon)
+  wait(5.9s)
+  [_, _, _, _, mover, _, other] = names(tab) else panic("seven start")
+  tap(tab, mover)
+  expect tab.count(css(".remarks .bubble")) == 1
+  bump(tab, mover, other)
+  expect tab.texts(css(".news")) == ["Somebody out of sight says sorry."] and tag(tab, mover) == "?"
+  expect tab.texts(css(".remarks .bubble")).is_empty()
 }
 
 test "a bump across a loop of four is announced as a split" {
