@@ -1,3 +1,4 @@
+import random
 import test_tabs { css, wait }
 import ./luck { Luck }
 import ./playing { LoadedDice, begin, bump, names, send_to_the_vent, tag, tap }
@@ -68,4 +69,42 @@ test "a bump across a loop of four is announced as a split" {
   bump(tab, a, c)
   expect tab.texts(css(".news")) == ["{a} bumped into {c}. That split a loop in two."]
   expect tab.texts(css(".loop .members")).sorted() == ["{a} → {d} ↺", "{b} → {c} ↺"].sorted()
+}
+
+// The tag on the bag that a bubble speaks of, if it speaks of one.
+fn tag_named_in(bubble: Str) -> Text? {
+  if bubble.ends_with("mine!") or bubble.ends_with("my bag!") { return "✓" }
+  (try bubble.strip_prefix("It's ")).first_bytes(1)
+}
+
+test "a bubble names only a bag whose tag is showing, through shoves and steam" {
+  set_time_limit(120s)
+  tab = begin(:noon)
+  var rng = random.new(each(0..6)), named_count = 0
+
+  // A vent goes off every ten seconds, and each round of shoves comes just before.
+  wait(5.9s)
+  for _ in 0..7 {
+    for _ in 0..4 {
+      [mover, other] = rng.sample(names(tab), 2) else break
+      tap(tab, mover)
+      tab.press("shift+{mover.first_bytes(1).lower_ascii()}")
+      tap(tab, other)
+    }
+
+    for _ in 0..10 {
+      named = tab.texts(css(".remarks .bubble")).filter_map(bubble => tag_named_in(bubble))
+      tags = tab.texts(css(".tag"))
+      for one in named {
+        expect named.count(it => it == one) <= tags.count(it => it == one)
+      }
+
+      named_count += named.size
+      wait(200ms)
+    }
+
+    wait(8s)
+  }
+
+  expect named_count > 30
 }
