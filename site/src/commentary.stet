@@ -10,23 +10,28 @@ const apologies: List<Text> = [
   "Sorry!", "Pardon me!", "My fault!", "Oops!", "So sorry!", "Excuse me!", "Oh, I say!",
 ]
 
-pub data Remark { key who: Int, text: Text, tone: Tone, until: Duration }
+// `bag` is the one that the speaker says that they hold, if they say so.
+pub data Remark { key who: Int, text: Text, tone: Tone, bag: Int?, until: Duration }
 
 var remarks: List<Remark> = []
 pub var announcement = ""
 
-pub live current_remarks = @remarks.filter(
-  remark => remark.until > game.station.clock and game.station.is_in_sight(remark.who)
-)
+pub live current_remarks = @remarks.filter(remark => remark.is_current())
+
+fn Remark.is_current(self) -> Bool {
+  @until > game.station.clock
+    and game.station.is_in_sight(@who)
+    and (@bag is none or game.station.threads()[@who] == @bag)
+}
 
 pub fn reset(greeting: Str) {
   @remarks = []
   @announcement = greeting
 }
 
-fn say(who: Int, text: Str, tone: Tone = :plain) {
+fn say(who: Int, text: Str, tone: Tone = :plain, bag: Int? = none) {
   @remarks.retain(remark => remark.who != who)
-  @remarks.push(Remark { who, text, tone, until: game.station.clock + remark_time })
+  @remarks.push(Remark { who, text, tone, bag, until: game.station.clock + remark_time })
 }
 
 pub fn report_peek(who: Int) {
@@ -37,11 +42,11 @@ pub fn report_peek(who: Int) {
       @announcement = "You're out of peeks. They come back whenever you aren't holding a door."
     }
     some(owner) if owner == who => {
-      say(who, "Oh, it's mine!", tone: :good)
+      say(who, "Oh, it's mine!", tone: :good, bag: owner)
       @announcement = "{name} has the right bag."
     }
     some(owner) => {
-      say(who, "It's {game.station.name(owner)}'s!")
+      say(who, "It's {game.station.name(owner)}'s!", bag: owner)
       @announcement = "{name} has {game.station.name(owner)}'s bag."
     }
   }
@@ -63,7 +68,7 @@ fn apologize(a: Int, b: Int, effect: Effect, reunited: [Int]) {
   @remarks.retain(remark => remark.who != a and remark.who != b)
   apology = apologies[(a + b) % apologies.size]
   if reunited.first() is some(lucky) {
-    say(lucky, "{apology} Ooh, my bag!", tone: :good)
+    say(lucky, "{apology} Ooh, my bag!", tone: :good, bag: lucky)
   } else {
     say(a, apology, tone: if effect == :joins { :bad } else { :plain })
   }

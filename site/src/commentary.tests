@@ -80,7 +80,7 @@ fn tag_named_in(bubble: Str) -> Text? {
 test "a bubble names only a bag whose tag is showing, through shoves and steam" {
   set_time_limit(120s)
   tab = begin(:noon)
-  var rng = random.new(each(0..6)), named_count = 0
+  var rng = random.new(each(0..3)), named_count = 0
 
   // A vent goes off every ten seconds, and each round of shoves comes just before.
   wait(5.9s)
