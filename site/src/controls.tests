@@ -125,3 +125,12 @@ test "a press that's let go after the steam has covered its traveler is no peek"
   expect not names(tab).has(first) and tab.count(css(".thread")) == 0
   expect tab.name_of(css(".peeks")) == "4 left" and tab.texts(css(".news")) == news
 }
+
+test "a player with only a keyboard is shown what a bump would do" {
+  tab = begin(:dawn)
+  for name in names(tab) { playing.tap(tab, name) }
+  playing.tap(tab, names(tab)[0])
+  expect tab.texts(css(".prospects .bubble")) == ["Splits", "Splits"]
+  tab.press("escape")
+  expect tab.count(css(".prospects .bubble")) == 0
+}
