@@ -134,3 +134,28 @@ test "a player with only a keyboard is shown what a bump would do" {
   tab.press("escape")
   expect tab.count(css(".prospects .bubble")) == 0
 }
+
+test "whatever the pointer finds out about a bump, the keyboard is told too" {
+  set_time_limit(120s)
+  tab = begin(:morning)
+  everyone = names(tab)
+  for name in everyone[2..] { playing.tap(tab, name) }
+  var kinds = Set<Text>()
+  for mover in everyone {
+    var found = List<Text>()
+    tab.press("shift+{mover.first_bytes(1).lower_ascii()}")
+    told = tab.texts(css(".prospects .bubble"))
+    for name in everyone {
+      point_to(tab, name)
+      [word, ..] = tab.texts(css(".outlook"))[0].words().list() else continue
+      kinds.add(if everyone.has(word) { "blocked" } else { word })
+      if word != "Anyone's" {
+        found.push(if everyone.has(word) { "Behind {word}" } else { word })
+      }
+    }
+
+    expect told == found and tab.count(css(".prospects .bubble")) == 0
+  }
+
+  expect kinds == Set.of(["Splits", "Joins", "Anyone's", "blocked"])
+}
