@@ -1,4 +1,4 @@
-import test_tabs { BrowserTab, css, wait }
+import test_tabs { BrowserTab, css, open_blank_tab, wait }
 import ./luck { Luck }
 import ./playing { LoadedDice, begin, bump, feet, names, send_to_the_vent, tag }
 
@@ -158,4 +158,18 @@ test "whatever the pointer finds out about a bump, the keyboard is told too" {
   }
 
   expect kinds == Set.of(["Splits", "Joins", "Anyone's", "blocked"])
+}
+
+test "those forecasts stay out of a finger's way" {
+  tab = open_blank_tab()
+  tab.add_touch_screen()
+  tab.visit("/")
+  tab.click(css("[data-shift=dawn]"))
+  (x, y) = feet(tab, names(tab)[0])
+  for _ in 0..2 {
+    tab.finger_down(css(".concourse"), x, y)
+    tab.finger_up()
+  }
+
+  expect is_aiming(tab) and not tab.is_visible(css(".prospects .bubble"))
 }

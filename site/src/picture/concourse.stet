@@ -35,6 +35,7 @@ pub view Concourse() {
     <guides.Paths/>
     <scenery.Steam/>
     for who in @back_to_front { <Traveler who={who}/> }
+    <guides.Prospects/>
     for who in game.station.in_sight() { <NamePlate who={who}/> }
     <g class="remarks" aria-hidden="true">
       for remark in commentary.current_remarks {

@@ -60,3 +60,23 @@ pub view Outlook() {
     </g>
   }
 }
+
+// With no pointer to try one traveler after another, each has their forecast in a word or two.
+pub view Prospects() {
+  if controls.aiming is some(who) and controls.target is none {
+    <g class="prospects">
+      for other in game.station.in_sight() {
+        match aim.forecast(game.station, who, :person(other)) {
+          :blocked(first) => <Bubble
+            who={other}
+            text="Behind {game.station.name(first)}"
+            tone={:plain}
+          />
+          :bump(_, :splits) => <Bubble who={other} text="Splits" tone={:good}/>
+          :bump(_, :joins) => <Bubble who={other} text="Joins" tone={:bad}/>
+          :bump(_, :unsure) | :clear => {}
+        }
+      }
+    </g>
+  }
+}
