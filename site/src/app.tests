@@ -29,6 +29,14 @@ test "a pause stops the clocks, and a shift can be resumed, started over or left
   expect tab.is_visible("Rush Hour")
 }
 
+test "an Escape that's held down pauses the shift, and doesn't resume it" {
+  tab = begin(:dawn)
+  tab.key_down("escape")
+  tab.key_repeat("escape")
+  tab.key_up("escape")
+  expect tab.is_visible("Tea break")
+}
+
 test "a shift pauses when its tab is hidden" {
   tab = begin(:dawn)
   tab.hide()
