@@ -1,5 +1,6 @@
 import test_tabs { css, open_tab, wait }
-import ./playing { begin, names, tap }
+import ./luck { Luck }
+import ./playing { LoadedDice, begin, names, tap }
 
 with test_tabs
 
@@ -35,6 +36,26 @@ test "an Escape that's held down pauses the shift, and doesn't resume it" {
   tab.key_repeat("escape")
   tab.key_up("escape")
   expect tab.is_visible("Tea break")
+}
+
+// What the page shows once a key has been held, with the focus on the Pause button.
+fn after_holding(key: Str, repeats: Int) -> Text {
+  tab = open_tab("/")
+  tab.click(css("[data-shift=dawn]"))
+  tab.focus("Pause")
+  tab.key_down(key)
+  for _ in 0..repeats { tab.key_repeat(key) }
+  tab.key_up(key)
+  shown = tab.screen()
+  tab.close()
+  shown
+}
+
+test "holding a key does just what pressing it does" with Luck = LoadedDice {} {
+  key = each("escape", "enter", "?", ".", "q")  // Quinn is one of this crowd.
+  pressed = after_holding(key, 0)
+  expect pressed != after_holding("z", 0)
+  for repeats in 1..=2 { expect after_holding(key, repeats) == pressed }
 }
 
 test "a shift pauses when its tab is hidden" {
