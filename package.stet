@@ -7,5 +7,11 @@ limits site
   // Nothing else may work out the deal, or peek on the player's behalf.
   only site/src/rules/luggage may use site/src/rules/deal.Deal.bags
   only site/src/game, site/src/rules/demo may use site/src/rules/station.Station.peek
+  only site/src/game may use site/src/rules/demo.take_turn
+  only site/src/controls may use site/src/game.peek
+
+  // A copy of the station that was run to its end would give up every bag.
+  only site/src/game, site/src/rules/demo may use site/src/rules/station.Station.advance
+  only site/src/montage/endings may use site/src/rules/station.Station.unpacked
 
 ui site/

@@ -37,7 +37,11 @@ view Ticket(shift: Shift) {
 
 pub view PauseMenu() {
   // The key that opened this may still be down, and its repeats would close it again.
-  <Dialog aria-label="Paused" on.close={game.resume()} on.keydown={if event.repeat and event.key is "Escape" | "Enter" { event.prevent_default() }}>
+  <Dialog
+    aria-label="Paused"
+    on.close={game.resume()}
+    on.keydown={if event.repeat and event.key is "Escape" | "Enter" { event.prevent_default() }}
+  >
     <div class="stack">
       <h2>"Tea break"</h2>
       <p>"The trains will wait, for once."</p>
