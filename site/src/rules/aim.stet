@@ -38,6 +38,10 @@ pub fn forecast(station: Station, who: Int, target: Target) -> Forecast {
     target == :person(other) and loops.is_true_of(effect, station.tags(), who, other)
   }
 
+  claim if result is :bump(other, effect) {
+    loops.is_sure_if_known(effect, station.threads(), who, other)
+  }
+
   (from, to) = (station.seen_at(who), end_of(station, target))
   var first: Int? = none, nearest = from.distance_to(to)
   for other in station.in_sight() {

@@ -113,6 +113,12 @@ pub spec fn is_true_of(effect: Effect, tags: [Int?], a: Int, b: Int) -> Bool {
   }
 }
 
+pub spec fn is_sure_if_known(effect: Effect, threads: [Int?], a: Int, b: Int) -> Bool {
+  every members: List<Int> {
+    if is_loop(threads, members) and (members.has(a) or members.has(b)) { effect != :unsure }
+  }
+}
+
 pub fn effect_of_bump(threads: [Int?], a: Int, b: Int) -> Effect {
   require 0 <= a < threads.size and 0 <= b < threads.size
 
@@ -121,9 +127,7 @@ pub fn effect_of_bump(threads: [Int?], a: Int, b: Int) -> Effect {
     if could_be(threads, tags) { is_true_of(result, tags, a, b) }
   }
 
-  claim every members: List<Int> {
-    if is_loop(threads, members) and (members.has(a) or members.has(b)) { result != :unsure }
-  }
+  claim is_sure_if_known(result, threads, a, b)
 
   // A closed loop has no room for anyone else, so whoever isn't on it must be on a different one.
   if (loop_from(threads, a) else loop_from(threads, b)) is some(members) {

@@ -108,16 +108,15 @@ fn Station.cloud_over(self, who: Int) -> Vent? {
   steam.cloud_at(@shift, @clock, @walker(who).position)
 }
 
+// Whether feet at this point are below the picture or in a cloud.
+spec fn is_under_cover(feet: Vector, shift: Shift, clock: Duration) -> Bool {
+  feet.y > hall.height or (any vent in steam.vents(shift, clock) { vent.hides(feet) })
+}
+
 // Whether a traveler is in the steam, or still in the street. No thread can be followed there.
 fn is_hidden(walker: Walker, shift: Shift, clock: Duration) -> Bool {
   claim never panics
-
-  // Nothing else hides anyone, or `keeps_threads` would say too little.
-  claim if result {
-    walker.is_here()
-      and (walker.position.y > hall.height
-        or (any vent in steam.vents(shift, clock) { vent.hides(walker.position) }))
-  }
+  claim result == (walker.is_here() and is_under_cover(walker.position, shift, clock))
 
   walker.is_here()
     and (hall.is_in_street(walker.position)
@@ -129,6 +128,8 @@ fn Station.hides(self, who: Int) -> Bool { is_hidden(@walker(who), @shift, @cloc
 pub fn Station.is_in_sight(self, who: Int) -> Bool {
   require 0 <= who < @crowd.walkers.size
   claim never panics
+  claim result
+    == (@walker(who).is_here() and not is_under_cover(@walker(who).position, @shift, @clock))
 
   @walker(who).is_here() and not @hides(who)
 }
@@ -181,6 +182,7 @@ pub fn Station.peek(edit self, who: Int) -> Bool {
   require 0 <= who < @crowd.walkers.size
   claim result == (old (@is_in_sight(who) and @threads()[who] is none and @peeks_left() > 0))
   claim if result { @threads()[who] == @bags()[who] } else { identical(self, old self) }
+  claim if result { @peeks_left() == (old @peeks_left()) - 1 }
   claim @bags() == old @bags() and identical(@crowd, old @crowd)
   claim every other in 0..@threads().size {
     (result and other == who) or @threads()[other] == (old @threads())[other]
@@ -388,6 +390,12 @@ fn Station.swap_bags(edit self, collision: Collision) -> Event {
       and other == collision.other
       and loops.is_true_of(effect, old @tags(), mover, other)
       and (every who in reunited { (who == mover or who == other) and @bags()[who] == who })
+  }
+
+  // It says all that the player could tell, too.
+  claim if result is :bump(mover, other, effect, reunited) {
+    loops.is_sure_if_known(effect, old @threads(), mover, other)
+      and (every who in [mover, other] { reunited.has(who) == (@threads()[who] == who) })
   }
 
   // The two threads change hands if the player sees both travelers, and otherwise both are lost.

@@ -76,6 +76,20 @@ pub fn threads(station: Station) -> List<Thread> {
       })
   }
 
+  // Each runs from its holder to its owner, and has a color if it's on a closed loop.
+  claim every thread in result {
+    identical(thread.from, station.seen_at(thread.holder))
+      and identical(thread.to, station.seen_at(thread.owner))
+  }
+
+  claim every thread in result {
+    every members: List<Int> {
+      if loops.is_loop(station.threads(), members) and members.has(thread.holder) {
+        thread.color is not none
+      }
+    }
+  }
+
   // A known thread is drawn for as long as its holder is here, unless it would have no length.
   claim every holder, tag in station.threads() {
     if tag is some(owner) and owner != holder and station.walker(holder).is_here() {
