@@ -34,3 +34,17 @@ test "the hint moves to a more urgent loop only once that's known" {
     == ["Drag {mover} into {urgent} to split the known loop that departs first, from platform 1."]
   expect tab.attribute(css(".hint path"), "d") == "M {place(tab, mover)} L {place(tab, urgent)}"
 }
+
+test "once a traveler's own bag has left, the hint has them hand over the one that they hold" {
+  tab = begin(:dawn)
+  [a, b, c] = names(tab) else panic("three start")
+  expect tab.texts(css(".name-plate .platform")) == ["3", "1", "2"]
+  for name in [a, b, c] { tap(tab, name) }
+
+  // The second of them leaves with the third one's bag, and the third has the first one's.
+  wait(86s)
+  expect not names(tab).has(b)
+  expect tab.texts(css(".prompt"))
+    == ["Drag {c} into {a} to split the known loop that departs first, from platform 2."]
+  expect tab.attribute(css(".hint path"), "d") == "M {place(tab, c)} L {place(tab, a)}"
+}

@@ -1,5 +1,6 @@
 import ./advice
 import ./aim
+import ./demo
 import ./tangle
 
 fn bumps(events: [Event]) -> List<Event> { events.filter(event => event is :bump(..)) }
@@ -283,6 +284,26 @@ test "that holds through a whole shift of peeking and shoving" {
 
   play_beside_a_model(edit station, moves)
   expect station.is_over() and station.bump_count > 20
+}
+
+test "a traveler runs just when their whistle has blown, and leaves sooner only with their bag" {
+  seed = each(0..3)
+  var station = Station(:evening, seed, :shuffled(seed)), left_early = Set<Int>()
+  while not station.is_over() {
+    if station.clock.ms() % 1000 == 0 { demo.take_turn(edit station) }
+    _ = station.advance(20ms)
+    for who, walker in station.crowd.walkers {
+      has_heard_whistle = station.timetable.door(walker.platform) == :closed
+      if walker.is_here() {
+        expect walker.is_leaving() == has_heard_whistle
+      } else if not has_heard_whistle {
+        expect station.luggage.unpack(who) == who
+        left_early.add(who)
+      }
+    }
+  }
+
+  expect 0 < left_early.size < 24
 }
 
 test "until a tag is read, nothing that can be seen depends on who has which bag" {
