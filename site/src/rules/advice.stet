@@ -6,7 +6,7 @@ import ./station { Station }
 // `urgent` is the first to leave of those on the loop that the bump splits.
 pub type Advice = bump(mover: Int, target: Int, urgent: Int) | peek(Int) | wait
 
-// Whether two on this known loop haven't heard their whistle. That's all it takes to be nudged,
+// Whether two on this known loop aren't running or gone. That's all it takes to be nudged,
 // since anyone with a thread is in sight.
 pub spec fn can_split(station: Station, members: [Int]) -> Bool {
   is_loop(station.threads(), members)
