@@ -3,7 +3,7 @@ import ./game
 import ./rules/aim
 import ./rules/hall
 import ./rules/vector { Vector }
-import ./rules/walker { Target }
+import ./rules/walker { Route, Target }
 
 // A press that moves fewer screen pixels than this is a tap.
 const drag_pixels = 10.0
@@ -88,6 +88,6 @@ pub fn step_aside(direction: Vector) {
 }
 
 fn send(to: Target) {
-  if @aiming is some(who) { game.nudge(who, to) }
+  if @aiming is some(who) { game.nudge(who, Route { end: to }) }
   cancel()
 }

@@ -9,7 +9,7 @@ import ./rules/shift { Shift }
 import ./rules/station { Station }
 import ./rules/tangle
 import ./rules/timetable { Platform }
-import ./rules/walker { Target }
+import ./rules/walker { Route }
 import ./saved
 import ./sound
 
@@ -61,7 +61,7 @@ pub fn peek(who: Int) {
 
 pub fn can_nudge(who: Int) -> Bool { @phase == :playing and @station.can_nudge(who) }
 
-pub fn nudge(who: Int, target: Target) { @station.nudge(who, target) }
+pub fn nudge(who: Int, route: Route) { @station.nudge(who, route) }
 
 pub fn toggle_door(platform: Platform) { @station.toggle_door(platform) }
 

@@ -3,22 +3,21 @@ import ../controls
 import ../game
 import ../rules/aim
 import ../rules/vector { Vector }
+import ../rules/walker { Route }
 import ./bubble { Bubble }
 import ./svg
 
 pub view Paths() {
   for who in game.station.in_sight() {
-    if game.station.walker(who).plan is :nudged(target) {
-      <g class="order">
-        <Route from={game.station.seen_at(who)} to={aim.end_of(game.station, target)}/>
-      </g>
+    if game.station.walker(who).plan is :nudged(route) {
+      <g class="order"><Track who={who} route={route}/></g>
     }
   }
   <g class="hint">
     match game.hint {
       some(:bump(mover, target, _)) => {
         <Ring at={game.station.seen_at(mover)}/>
-        <Route from={game.station.seen_at(mover)} to={game.station.seen_at(target)}/>
+        <Track who={mover} route={Route { end: :person(target) }}/>
       }
       some(:peek(who)) => <Ring at={game.station.seen_at(who)}/>
       else => {}
@@ -28,15 +27,17 @@ pub view Paths() {
     <g class="aim">
       <Ring at={game.station.seen_at(who)}/>
       if controls.target is some(target) {
-        <Route from={game.station.seen_at(who)} to={aim.end_of(game.station, target)}/>
+        <Track who={who} route={Route { end: target }}/>
       }
     </g>
   }
 }
 
-view Route(from: Vector, to: Vector) {
-  <path d="M {svg.point(from)} L {svg.point(to)}"/>
-  <Ring at={to}/>
+view Track(who: Int, route: Route) {
+  live line = aim.line_of(game.station, who, route)
+
+  <path d={svg.line(@line)}/>
+  <Ring at={@line[@line.size - 1]}/>
 }
 
 view Ring(at: Vector) {
@@ -46,7 +47,7 @@ view Ring(at: Vector) {
 pub view Outlook() {
   if controls.aiming is some(who) and controls.target is some(target) {
     <g class="outlook">
-      match aim.forecast(game.station, who, target) {
+      match aim.forecast(game.station, who, Route { end: target }) {
         :clear => {}
         :blocked(other) => <Bubble
           who={other}
@@ -66,7 +67,7 @@ pub view Prospects() {
   if controls.aiming is some(who) and controls.target is none {
     <g class="prospects">
       for other in game.station.in_sight() {
-        match aim.forecast(game.station, who, :person(other)) {
+        match aim.forecast(game.station, who, Route { end: :person(other) }) {
           :blocked(first) => <Bubble
             who={other}
             text="Behind {game.station.name(first)}"

@@ -1,10 +1,10 @@
 // Working out what the player is pointing at, and what a nudge there would do.
-import ./crowd { walk_until_contact }
 import ./hall
 import ./loops { Effect }
+import ./scene { Bystander, Scene }
 import ./station { Station }
 import ./vector { Vector }
-import ./walker { Target }
+import ./walker { Route, Target }
 
 // A traveler's position is at their feet, but people point at the middle.
 const body_center = Vector { x: 0.0, y: -22.0 }
@@ -22,34 +22,35 @@ pub fn target_at(station: Station, point: Vector) -> Target {
   :person(who)
 }
 
-pub fn end_of(station: Station, target: Target) -> Vector {
-  match target {
+fn scene_around(station: Station, who: Int) -> Scene {
+  others = station.in_sight().filter(other => other != who)
+  Scene { bystanders: others.map(other => Bystander { who: other, feet: station.seen_at(other) }) }
+}
+
+// The points that a route passes through, from where its walker now stands.
+pub fn line_of(station: Station, who: Int, route: Route) -> List<Vector> {
+  end = match route.end {
     :spot(spot) => spot
-    :person(who) => station.seen_at(who)
+    :person(other) => station.seen_at(other)
   }
+
+  [station.seen_at(who)] + (route.bends + [end]).map(stop => hall.nearest_on_floor(stop))
 }
 
 pub type Forecast = clear | blocked(Int) | bump(Int, Effect)
 
 // What a nudge would do if everyone else stood still, as far as the player can tell.
-pub fn forecast(station: Station, who: Int, target: Target) -> Forecast {
+pub fn forecast(station: Station, who: Int, route: Route) -> Forecast {
   // "Splits a loop" and "Joins two loops" are true of the real bags, for the bump that's aimed.
   claim if result is :bump(other, effect) {
-    target == :person(other) and loops.is_true_of(effect, station.tags(), who, other)
+    route.end == :person(other) and loops.is_true_of(effect, station.tags(), who, other)
   }
 
   claim if result is :bump(other, effect) {
     loops.is_sure_if_known(effect, station.threads(), who, other)
   }
 
-  (from, to) = (station.seen_at(who), end_of(station, target))
-  var first: Int? = none, nearest = from.distance_to(to)
-  for other in station.in_sight() {
-    walk = walk_until_contact(from, to, station.seen_at(other)) else continue
-    if walk < nearest { (first, nearest) = (other, walk) }
-  }
-
-  struck = first else return :clear
-  if target != :person(struck) { return :blocked(struck) }
+  struck = scene_around(station, who).first_met(line_of(station, who, route)) else return :clear
+  if route.end != :person(struck) { return :blocked(struck) }
   :bump(struck, loops.effect_of_bump(station.threads(), who, struck))
 }

@@ -1,10 +1,128 @@
+import random
+import ./routes { point, straight, via }
+import ./station { bumps, set_plan, staged }
+
 test "a forecast names whoever would be hit" {
   var station = Station(:dawn, 1, :in_order)
   (from, to) = (station.seen_at(0), station.seen_at(1))
-  expect forecast(station, 0, :person(0)) == :clear
-  expect forecast(station, 0, :spot((from + to) / 2.0)) == :clear
-  expect forecast(station, 0, :spot(to * 2.0 - from)) == :blocked(1)
-  expect forecast(station, 0, :person(1)) == :bump(1, :unsure)
+  expect forecast(station, 0, straight(:person(0))) == :clear
+  expect forecast(station, 0, straight(:spot((from + to) / 2.0))) == :clear
+  expect forecast(station, 0, straight(:spot(to + (to - from).unit()))) == :blocked(1)
+  expect forecast(station, 0, straight(:person(1))) == :bump(1, :unsure)
   _ = station.peek(0)
-  expect forecast(station, 0, :person(1)) == :bump(1, :splits)
+  expect forecast(station, 0, straight(:person(1))) == :bump(1, :splits)
+}
+
+pub const row: List<(F64, F64)> = [(280.0, 260.0), (480.0, 260.0), (680.0, 260.0)]
+
+fn over_bruno() -> Route {
+  via([(380.0, 170.0), (480.0, 160.0), (580.0, 170.0)], :person(2))
+}
+
+test "a straight route meets whoever is in the middle, and one that bends passes them" {
+  var station = staged(row)
+  expect forecast(station, 0, straight(:person(2))) == :blocked(1)
+  expect forecast(station, 0, over_bruno()) == :bump(2, :splits)
+  station.nudge(0, over_bruno())
+  expect bumps(station.advance(3s)) == [:bump(0, 2, :splits, [0, 2])]
+  expect station.threads()[..3] == [0, 3, 2]
+}
+
+test "a route is walked at 190 a second however often it bends, and ends just at its spot" {
+  var station = staged([(100.0, 200.0)])
+  stairs = List.filled_by(380, i => (101.0 + F64(i / 2), 200.0 + F64((i + 1) / 2)))
+  station.nudge(0, via(stairs, :spot(point(290.0, 400.0))))
+  _ = station.advance(1s)
+  expect station.seen_at(0).distance_to(point(195.0, 295.0)) < 0.001
+  _ = station.advance(1.1s)
+  expect station.seen_at(0) == point(290.0, 400.0) and station.walker(0).plan is :rest(_)
+}
+
+test "only the last stretch follows a traveler who moves" {
+  var station = staged(row)
+  station.nudge(0, over_bruno())
+  station.nudge(2, straight(:spot(point(800.0, 260.0))))
+  _ = station.advance(1s)
+  expect station.walker(0).plan is :nudged(route)
+    and line_of(station, 0, route)[1..]
+      == [point(480.0, 160.0), point(580.0, 170.0), point(800.0, 260.0)]
+  expect bumps(station.advance(2s)) == [:bump(0, 2, :splits, [0, 2])]
+}
+
+test "a reader who drifts across a route ends it" {
+  var station = staged(row + [(480.0, 150.0)])
+  station.nudge(0, over_bruno())
+  set_plan(edit station, 3, :drift(point(300.0, 200.0)))
+  expect bumps(station.advance(1s)) is [:bump(a, b, _, _)] and [a, b].sorted() == [0, 3]
+  expect station.walker(0).plan is :rest(_) and station.threads() == [1, 3, 0, 2]
+}
+
+test "a whistle ends a route, and a new nudge replaces one" {
+  var station = staged(row)
+  _ = station.advance(39s)
+  station.nudge(0, over_bruno())
+  _ = station.advance(100ms)
+  station.nudge(0, via([(100.0, 200.0)], :spot(point(100.0, 500.0))))
+  _ = station.advance(800ms)
+  expect station.walker(0).plan == :nudged(via([(100.0, 200.0)], :spot(point(100.0, 500.0))))
+  _ = station.advance(120ms)
+  expect station.walker(0).plan is :run
+}
+
+test "a route that's given during an apology starts from where it was drawn" {
+  var station = staged([(400.0, 260.0), (442.0, 260.0), (345.0, 180.0)])
+  station.nudge(0, straight(:person(1)))
+  expect bumps(station.advance(20ms)).size == 1
+
+  // If she stepped back first, this would take her into Cleo.
+  past_cleo = straight(:spot(point(386.0, 150.0)))
+  expect forecast(station, 0, past_cleo) == :clear
+  station.nudge(0, past_cleo)
+  expect station.advance(2s).is_empty() and station.seen_at(0) == point(386.0, 150.0)
+}
+
+// Whom Ada first bumps on this route, if anyone, when the clock goes in steps this long.
+pub fn first_bumped(take station: Station, route: Route, frame: Duration) -> Int? {
+  station.nudge(0, route)
+  while station.walker(0).plan is :nudged(_) {
+    if bumps(station.advance(frame)) is [:bump(_, other, _, _), ..] { return other }
+  }
+
+  none
+}
+
+// Spots for up to `count` travelers. On a coarse grid, many a line just touches someone.
+pub fn scattered(edit rng: random.Rng, count: Int, grid: Int) -> List<(F64, F64)> {
+  var spots = List<(F64, F64)>()
+  for _ in 0..count {
+    (x, y) = spot_on(edit rng, grid)
+    if spots.all(other => (other.0 - x).hypot(other.1 - y) >= 40.0) { spots.push((x, y)) }
+  }
+
+  spots
+}
+
+// Some of these are just below the floor, where new passengers come into sight.
+fn spot_on(edit rng: random.Rng, grid: Int) -> (F64, F64) {
+  (F64(400 + grid * rng.below(400 / grid)), F64(620 - grid * rng.below(240 / grid)))
+}
+
+test "if everyone else stands still, any route first meets just whom the forecast named" (
+  seed: u16,
+) {
+  var rng = random.new(seed)
+  for grid in [1, 10, 20, 40] {
+    spots = scattered(edit rng, rng.between(2, 7), grid)
+    station = staged(spots)
+    stops = List.filled_by(rng.between(1, 5), _ => spot_on(edit rng, grid))
+    other = rng.below(spots.size)
+    end: Target = if other == 0 { :spot(point(stops[0].0, stops[0].1)) } else { :person(other) }
+    route = via(stops[1..], end)
+    named = match forecast(station, 0, route) {
+      :blocked(who) | :bump(who, _) => some(who)
+      :clear => none
+    }
+
+    expect first_bumped(station, route, 1ms * rng.between(4, 20)) == named
+  }
 }

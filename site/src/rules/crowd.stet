@@ -2,10 +2,13 @@
 import random { Rng }
 import ./hall
 import ./vector { Vector }
-import ./walker { Walker, apology_time }
+import ./walker { Route, Walker, apology_time }
 
 // Two travelers collide when one would step nearer than this to the other.
-const contact = 40.0
+pub const contact = 40.0
+
+// Distances this close count as equal, so that rounding can't part a walk from its forecast.
+pub const hair = 0.000001
 
 const personal_space = 48.0
 const dodge_range = 85.0
@@ -81,10 +84,18 @@ pub fn Crowd.advance(edit self, elapsed: Duration) -> List<Collision> {
 
 pub fn Crowd.goal(self, who: Int) -> Vector {
   match @walkers[who].plan {
-    :enter(spot) | :stroll(spot) | :drift(spot) | :make_way(spot) | :nudged(:spot(spot)) => spot
-    :nudged(:person(other)) => @walkers[other].position
+    :enter(spot) | :stroll(spot) | :drift(spot) | :make_way(spot) => spot
+    :nudged(route) => @next_stop(route)
     :board | :run => hall.door(@walkers[who].platform)
     :rest(_) | :gone => @walkers[who].position
+  }
+}
+
+fn Crowd.next_stop(self, route: Route) -> Vector {
+  if route.bends.first() is some(bend) { return bend }
+  match route.end {
+    :spot(spot) => spot
+    :person(other) => hall.nearest_on_floor(@walkers[other].position)
   }
 }
 
@@ -125,14 +136,16 @@ fn Crowd.walk(edit self, who: Int, elapsed: Duration) -> Int? {
       }
   }
 
-  (plan, here) = (@walkers[who].plan, @walkers[who].position)
-  stride = plan.speed * elapsed.float_seconds()
+  stride = @pass_bends(who, @walkers[who].plan.speed * elapsed.float_seconds())
+  (plan, here, goal) = (@walkers[who].plan, @walkers[who].position, @goal(who))
   heading = @heading(who)
-  next = step_from(here, heading * stride)
+
+  // A route is walked to its very end and no farther, since that's what its forecast covers.
+  is_last_step = plan is :nudged(_) and here.distance_to(goal) <= stride
+  next = if is_last_step { goal } else { step_from(here, heading * stride) }
   is_blocked = plan.is_careful and not @approached(who, next, personal_space).is_empty()
 
   // Those who board would wait for each other forever, so one who gets no nearer steps aside.
-  goal = @goal(who)
   if plan is :board and (is_blocked or next.distance_to(goal) >= here.distance_to(goal)) {
     @walkers[who].plan = :make_way(@spot_beside(here))
     return none
@@ -153,8 +166,23 @@ fn Crowd.walk(edit self, who: Int, elapsed: Duration) -> Int? {
 
   @walkers[who].position = next
   if heading.x.abs() > 0.2 { @walkers[who].faces_left = heading.x < 0.0 }
-  @stop_if_arrived(who, stride)
+  @stop_if_arrived(who, if plan is :nudged(_) { 0.0 } else { stride })
   none
+}
+
+// Takes someone on a route to each bend that this stride reaches with nobody in the way, so that
+// they cut no corner. Returns what's left of the stride.
+fn Crowd.pass_bends(edit self, who: Int, stride: F64) -> F64 {
+  var left = stride
+  while @walkers[who].plan is :nudged(route) and route.bends.first() is some(bend) {
+    gap = @walkers[who].position.distance_to(bend)
+    if gap > left or @first_in_the_way(who, bend) is not none { break }
+    left -= gap
+    @walkers[who].position = bend
+    if edit @walkers[who].plan is :nudged(rest) { _ = rest.bends.remove(0) }
+  }
+
+  left
 }
 
 fn Crowd.first_in_the_way(self, who: Int, next: Vector) -> Int? {
@@ -167,7 +195,7 @@ fn Crowd.first_in_the_way(self, who: Int, next: Vector) -> Int? {
   for other, walker in @walkers {
     if other == who or not walker.is_here() { continue }
     walk = walk_until_contact(here, next, walker.position) else continue
-    if walk < nearest { (first, nearest) = (other, walk) }
+    if walk < nearest - hair { (first, nearest) = (other, walk) }
   }
 
   first
@@ -177,7 +205,7 @@ fn Crowd.first_in_the_way(self, who: Int, next: Vector) -> Int? {
 pub fn walk_until_contact(from: Vector, to: Vector, bystander: Vector) -> F64? {
   ahead = (to - from).unit()
   (along, aside) = ((bystander - from).dot(ahead), (bystander - from).dot(ahead.turned()))
-  if along <= 0.0 or aside.abs() >= contact { return none }
+  if along <= 0.0 or aside.abs() >= contact - hair { return none }
   along - (contact * contact - aside * aside).sqrt()
 }
 

@@ -1,4 +1,5 @@
 import random
+import ./routes { straight }
 import ./walker { Plan }
 
 fn at(x: F64, y: F64, plan: Plan = :rest(1h)) -> Walker {
@@ -26,14 +27,17 @@ expect walk_past(100.0, 40.0) is none
 expect walk_past(-20.0, 0.0) is none
 
 test "two who walk into each other collide once, and step apart" {
-  var crowd =
-    crowd_of([at(200.0, 300.0, :nudged(:person(1))), at(400.0, 300.0, :nudged(:person(0)))])
+  var crowd = crowd_of([
+    at(200.0, 300.0, :nudged(straight(:person(1)))),
+    at(400.0, 300.0, :nudged(straight(:person(0)))),
+  ])
   expect run_for(edit crowd, 2s).size == 1
   expect crowd.walkers[0].position.distance_to(crowd.walkers[1].position) > 80.0
 }
 
 test "a nudged traveler hits whoever is in the way, and goes no farther" {
-  var crowd = crowd_of([at(200.0, 300.0, :nudged(:person(2))), at(400.0, 330.0), at(600.0, 300.0)])
+  var crowd =
+    crowd_of([at(200.0, 300.0, :nudged(straight(:person(2)))), at(400.0, 330.0), at(600.0, 300.0)])
   expect run_for(edit crowd, 4s) == [(0, 1)]
 }
 
@@ -48,7 +52,7 @@ test "a reader walks into someone whom a stroller goes round" {
 }
 
 test "someone who has gone through their door can't be hit" {
-  var crowd = crowd_of([at(120.0, 200.0, :board), at(700.0, 150.0, :nudged(:person(0)))])
+  var crowd = crowd_of([at(120.0, 200.0, :board), at(700.0, 150.0, :nudged(straight(:person(0))))])
   expect run_for(edit crowd, 4s).is_empty()
   expect not crowd.walkers[0].is_here()
   expect crowd.walkers[1].plan is :rest(_)
@@ -58,7 +62,11 @@ test "nobody overlaps another, and only those who are about to can collide" (see
   var crowd = Crowd { rng: random.new(seed) }
   for who in 0..4 {
     position = crowd.quiet_spot()
-    crowd.walkers.push(Walker { position, platform: :two, plan: :nudged(:person((who + 1) % 4)) })
+    crowd.walkers.push(Walker {
+      position,
+      platform: :two,
+      plan: :nudged(straight(:person((who + 1) % 4))),
+    })
   }
 
   var collision_count = 0

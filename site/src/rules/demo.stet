@@ -2,6 +2,7 @@
 import ./advice
 import ./loops
 import ./station { Station, peek_recovery }
+import ./walker { Route }
 
 // With this seed, the first screen has three loops that are well spread out.
 const seed = 1377
@@ -20,7 +21,7 @@ expect loops.mix_ups(opening().threads()).size == 3
 
 pub fn take_turn(edit station: Station) {
   match advice.for_station(station) {
-    :bump(mover, target, _) => station.nudge(mover, :person(target))
+    :bump(mover, target, _) => station.nudge(mover, Route { end: :person(target) })
     :peek(who) => _ = station.peek(who)
     :wait => return
   }

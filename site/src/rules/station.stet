@@ -12,7 +12,7 @@ import ./shift { Shift, Wave }
 import ./steam { Vent }
 import ./timetable { Platform, Timetable }
 import ./vector { Vector }
-import ./walker { Target, Walker }
+import ./walker { Route, Target, Walker }
 
 pub const most_peeks = 4
 pub const peek_recovery = 2s
@@ -201,17 +201,23 @@ pub fn Station.peek(edit self, who: Int) -> Bool {
   true
 }
 
-pub fn Station.nudge(edit self, who: Int, target: Target) {
+pub fn Station.nudge(edit self, who: Int, route: Route) {
   require 0 <= who < @crowd.walkers.size
   claim identical(@luggage, old @luggage)
   claim keeps_departed(old self, self)
 
   if not @can_nudge(who) { return }
-  @crowd.walkers[who].plan = match target {
-    :spot(spot) => :nudged(:spot(hall.nearest_on_floor(spot)))
-    :person(other) if other != who and @is_in_sight(other) => :nudged(target)
+  end: Target = match route.end {
+    :spot(spot) => :spot(hall.nearest_on_floor(spot))
+    :person(other) if other != who and @is_in_sight(other) => route.end
     :person(_) => return
   }
+
+  bends = route.bends.map(bend => hall.nearest_on_floor(bend))
+  @crowd.walkers[who].plan = :nudged(Route { bends, end })
+
+  // The route starts here, so someone who's still apologizing steps back no farther.
+  @crowd.walkers[who].recoil = Vector {}
 }
 
 pub fn Station.toggle_door(edit self, platform: Platform) {

@@ -1,9 +1,11 @@
 import ./advice
 import ./aim
 import ./demo
+import ./routes { straight }
 import ./tangle
+import ./walker { Plan }
 
-fn bumps(events: [Event]) -> List<Event> { events.filter(event => event is :bump(..)) }
+pub fn bumps(events: [Event]) -> List<Event> { events.filter(event => event is :bump(..)) }
 
 test "everyone starts with the wrong bag, and nothing is known" {
   station = Station(each(Shift.all), 1, each(:in_order, :shuffled(1)))
@@ -35,7 +37,7 @@ test "peeks don't come back while a door is held" {
 test "a bump along a thread hands a bag back, and its owner goes to the train" {
   var station = Station(:dawn, 1, :in_order)
   _ = station.peek(0)
-  station.nudge(0, :person(1))
+  station.nudge(0, straight(:person(1)))
   expect bumps(station.advance(20s)) == [:bump(0, 1, :splits, [1])]
   expect station.threads() == [none, 1, none]
   expect station.in_sight() == [0, 2]
@@ -43,7 +45,7 @@ test "a bump along a thread hands a bag back, and its owner goes to the train" {
 
 test "someone who has their own bag with its tag unread doesn't give that away" {
   var station = Station(:dawn, 1, :in_order)
-  station.nudge(0, :person(1))
+  station.nudge(0, straight(:person(1)))
   expect bumps(station.advance(20s)) == [:bump(0, 1, :unsure, [])]
   expect station.luggage.unpack(1) == 1
   expect station.in_sight() == [0, 1, 2]
@@ -54,7 +56,7 @@ test "once the whistle has blown, its passengers can't be turned aside" {
   expect station.advance(80s) == [:arrival(4), :whistle(:one)]
   late = station.in_sight().filter(who => station.walker(who).platform == :one)
   expect late.size == 2
-  station.nudge(late[0], :spot(hall.bottom_right))
+  station.nudge(late[0], straight(:spot(hall.bottom_right)))
   expect station.walker(late[0]).plan is :run
 }
 
@@ -78,6 +80,43 @@ fn posed(shift: Shift, spots: [(F64, F64)]) -> Station {
   station
 }
 
+// Ada, Bruno, Cleo and so on stand still at these spots, and nobody else is here or due. Ada and
+// Cleo have each other's bags, and every tag has been read. Their train leaves from (360, 150) in
+// 40 seconds. The vent at (270, 410) hisses when the clock reaches 2 seconds, and billows from 6
+// to 10.
+pub fn staged(spots: [(F64, F64)], clock: Duration = 0s) -> Station {
+  // Those who have no spot have gone, and are there only to own the others' bags.
+  count = max(spots.size, 4)
+  var luggage = Luggage(:in_order), walkers = List<Walker>()
+  luggage.admit([count])
+  for (a, b) in [(0, 1), (2, count - 1), (1, count - 1)] { luggage.bump(a, b) }
+  for who in 0..count {
+    walkers.push(match spots.get(who) {
+      some((x, y)) => Walker { position: Vector { x, y }, platform: :two, plan: :rest(1h) }
+      none => Walker { position: hall.top_left, platform: :two, plan: :gone }
+    })
+
+    if not is_hidden(walkers[who], :noon, clock) { luggage.peek(who) }
+  }
+
+  Station {
+    shift: :noon,
+    cast: Character.all,
+    crowd: Crowd { walkers, rng: random.new(1) },
+    timetable: Timetable([40s; 4]),
+    clock,
+    waves_due: [],
+    luggage,
+  }
+}
+
+expect staged([(100.0, 200.0), (300.0, 200.0), (500.0, 200.0)]).threads() == [2, 3, 0, 1]
+
+// Gives someone a plan that the player couldn't.
+pub fn set_plan(edit station: Station, who: Int, plan: Plan) {
+  station.crowd.walkers[who].plan = plan
+}
+
 test "steam takes a thread, and it doesn't come back when the steam clears" {
   var station = posed(:noon, [(270.0, 500.0), (370.0, 410.0)])
   expect station.peek(0) and station.peek(1)
@@ -97,7 +136,7 @@ test "a bump in the steam swaps bags like any other, but the player only hears i
   var station = posed(:noon, [(200.0, 410.0), (340.0, 410.0)])
   _ = station.advance(5.9s)
   _ = station.peek(0)
-  station.nudge(0, :person(1))
+  station.nudge(0, straight(:person(1)))
   expect station.advance(1s) == [:muffled_bump]
   expect station.luggage.unpack(0) == 2 and station.luggage.unpack(1) == 1
   expect station.threads().all(thread => thread is none)
@@ -108,7 +147,7 @@ test "no thread survives a bump that's only heard, even one just as the steam ri
   expect station.peek(0)
   if each(false, true) { expect station.peek(1) }
   _ = station.advance(5.98s)
-  station.nudge(1, :person(0))
+  station.nudge(1, straight(:person(0)))
   expect station.advance(20ms) == [:muffled_bump]
   expect station.is_in_sight(1) and station.threads().all(thread => thread is none)
 }
@@ -117,7 +156,10 @@ test "a thread doesn't pass through the steam by two bumps at once" {
   var station = posed(:noon, [(270.0, 500.0), (240.0, 530.0), (300.0, 530.0)])
   expect station.peek(1)
   _ = station.advance(7s)
-  for who in [1, 2] { station.nudge(who, :spot(Vector { x: 270.0, y: 500.0 })) }
+  for who in [1, 2] {
+    station.nudge(who, straight(:spot(Vector { x: 270.0, y: 500.0 })))
+  }
+
   expect station.advance(20ms) == [:muffled_bump, :muffled_bump]
   expect station.luggage.unpack(2) == 2 and station.is_in_sight(2)
   expect station.threads().all(thread => thread is none)
@@ -129,7 +171,7 @@ test "a new passenger can't be peeked at, nudged or aimed at until they're in th
   expect station.in_sight() == [0, 1, 2] and station.clear_of_steam().size == 7
   while station.walker(3).position.y > 620.0 {
     expect not station.peek(3) and not station.can_nudge(3)
-    station.nudge(0, :person(3))
+    station.nudge(0, straight(:person(3)))
     expect station.walker(0).plan is not :nudged(_)
     _ = station.advance(20ms)
   }
@@ -147,8 +189,8 @@ test "a bump with someone in the street is only heard, and takes the thread" {
 
 test "a nudge stops at the first traveler, though the same stride would have reached another" {
   var station = posed(:dawn, [(373.0, 438.0), (200.0, 400.0), (400.0, 400.0)])
-  expect station.peek(1) and aim.forecast(station, 1, :person(2)) == :bump(2, :splits)
-  station.nudge(1, :person(2))
+  expect station.peek(1) and aim.forecast(station, 1, straight(:person(2))) == :bump(2, :splits)
+  station.nudge(1, straight(:person(2)))
   expect station.advance(1s) == [:bump(1, 2, :splits, [2])]
 }
 
@@ -162,8 +204,8 @@ test "if everyone else stands still, a nudge hits just whom the forecast named" 
   for target in 1..6 {
     var station = posed(:morning, spots), events = List<Event>()
     (:blocked(named) | :bump(named, _)) =
-      aim.forecast(station, 0, :person(target)) else panic("a traveler is aimed at")
-    station.nudge(0, :person(target))
+      aim.forecast(station, 0, straight(:person(target))) else panic("a traveler is aimed at")
+    station.nudge(0, straight(:person(target)))
     frame = 1ms * rng.between(2, 20)
     while station.clock < 2s { events.append(station.advance(frame)) }
     expect events == [:bump(0, named, :unsure, [])]
@@ -245,7 +287,7 @@ fn play_beside_a_model(edit station: Station, moves: [Move]) {
     count = station.threads().size
     match move {
       :peek(n) => if station.peek(n % count) { tags_read.add(station.luggage.unpack(n % count)) }
-      :nudge(a, b) => station.nudge(a % count, :person(b % count))
+      :nudge(a, b) => station.nudge(a % count, straight(:person(b % count)))
       :hold(platform) => station.toggle_door(platform)
       :wait => {}
     }
@@ -327,7 +369,8 @@ fn expect_alike(one: Station, other: Station) {
   expect tangle.threads(one) == tangle.threads(other)
   expect tangle.known_loops(one) == tangle.known_loops(other)
   for who in one.in_sight() {
-    expect aim.forecast(one, 0, :person(who)) == aim.forecast(other, 0, :person(who))
+    expect aim.forecast(one, 0, straight(:person(who)))
+      == aim.forecast(other, 0, straight(:person(who)))
   }
 }
 
@@ -342,8 +385,8 @@ test "a player can't tell when two bags with no thread are secretly exchanged" (
         other.luggage.bump(a, b)
       }
       1 => {
-        one.nudge(a, :person(b))
-        other.nudge(a, :person(b))
+        one.nudge(a, straight(:person(b)))
+        other.nudge(a, straight(:person(b)))
       }
 
       // Of course a peek can tell, so the player reads only the tags that are the same in both.

@@ -4,13 +4,16 @@ import ./vector { Vector }
 
 pub type Target = spot(Vector) | person(Int)
 
+// The bends stay where they are, so only the last stretch follows a traveler who moves.
+pub data Route { bends: List<Vector> = [], end: Target }
+
 // A careful walker stops short of anyone in the way, and one who dodges tries to go round.
 pub table Plan     | speed: F64 | is_careful: Bool | dodges: Bool {
   rest(Duration)   | 0.0        | true             | false
   enter(Vector)    | 95.0       | true             | true
   stroll(Vector)   | 30.0       | true             | true
   drift(Vector)    | 38.0       | false            | false
-  nudged(Target)   | 190.0      | false            | false
+  nudged(Route)    | 190.0      | false            | false
   board            | 105.0      | true             | true
   make_way(Vector) | 105.0      | true             | false
   run              | 230.0      | false            | true
