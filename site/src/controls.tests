@@ -1,6 +1,8 @@
 import test_tabs { BrowserTab, css, open_blank_tab, wait }
 import ./luck { Luck }
-import ./playing { LoadedDice, begin, bump, feet, names, send_to_the_vent, tag }
+import ./playing {
+  LoadedDice, begin, bump, feet, names, nearest_to_the_vent, send_to_the_vent, tag,
+}
 
 with test_tabs, Luck = LoadedDice {}
 
@@ -172,4 +174,13 @@ test "those forecasts stay out of a finger's way" {
   }
 
   expect is_aiming(tab) and not tab.is_visible(css(".prospects .bubble"))
+}
+
+test "an aim through hissing steam is warned of it" {
+  tab = begin(:noon)
+  wait(3s)
+  first = nearest_to_the_vent(tab)
+  tab.press("shift+{first.first_bytes(1).lower_ascii()}")
+  tab.point_at(css(".concourse"), 270.0, 410.0)
+  expect tab.texts(css(".outlook")) == ["Through steam"]
 }

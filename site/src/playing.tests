@@ -47,10 +47,13 @@ pub fn bump(tab: BrowserTab, mover: Str, other: Str) {
   expect becomes_true(8s, () => tab.count(css(".order")) == 0)
 }
 
+pub fn nearest_to_the_vent(tab: BrowserTab) -> Text {
+  names(tab).sorted_by(name => (feet(tab, name).0 - 270.0).hypot(feet(tab, name).1 - 410.0))[0]
+}
+
 // Sends whoever is nearest to the first vent, since they can get there without a bump.
 pub fn send_to_the_vent(tab: BrowserTab) -> Text {
-  first =
-    names(tab).sorted_by(name => (feet(tab, name).0 - 270.0).hypot(feet(tab, name).1 - 410.0))[0]
+  first = nearest_to_the_vent(tab)
   tab.press("shift+{first.first_bytes(1).lower_ascii()}")
   tab.point_at(css(".concourse"), 270.0, 410.0)
   tab.pointer_down()

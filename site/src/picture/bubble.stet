@@ -1,16 +1,15 @@
-import ../game
 import ../rules/hall
+import ../rules/vector { Vector }
 import ./svg
 
 pub type Tone = plain | good | bad
 
 // A few words above a traveler's head, which slide along to stay in the picture.
-pub view Bubble(who: Int, text: Str, tone: Tone) {
-  live feet = game.station.seen_at(who)
+pub view Bubble(feet: Vector, text: Str, tone: Tone) {
   live width = 22.0 + 8.2 * F64(text.char_count())
-  live slide = overhang(@width, @feet.x) - overhang(@width, hall.width - @feet.x)
+  live slide = overhang(@width, feet.x) - overhang(@width, hall.width - feet.x)
 
-  <g transform="{svg.translate(@feet)} translate(0 -70)">
+  <g transform="{svg.translate(feet)} translate(0 -70)">
     <g class="bubble" data-tone={tone.name}>
       <rect x={@slide - @width / 2.0} y="-35" width={@width} height="28" rx="10"/>
       <path d="M -7 -8.2 L 0 0 L 7 -8.2"/>

@@ -39,7 +39,7 @@ pub view Concourse() {
     for who in game.station.in_sight() { <NamePlate who={who}/> }
     <g class="remarks" aria-hidden="true">
       for remark in commentary.current_remarks {
-        <Bubble who={remark.who} text={remark.text} tone={remark.tone}/>
+        <Bubble feet={game.station.seen_at(remark.who)} text={remark.text} tone={remark.tone}/>
       }
     </g>
     <guides.Outlook/>

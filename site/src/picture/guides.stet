@@ -1,10 +1,10 @@
 // The marks that help with steering: where travelers were sent, the hint, and what an aim would do.
 import ../controls
 import ../game
-import ../rules/aim
+import ../rules/aim { Forecast }
 import ../rules/vector { Vector }
 import ../rules/walker { Route }
-import ./bubble { Bubble }
+import ./bubble { Bubble, Tone }
 import ./svg
 
 pub view Paths() {
@@ -47,18 +47,39 @@ view Ring(at: Vector) {
 pub view Outlook() {
   if controls.aiming is some(who) and controls.target is some(target) {
     <g class="outlook">
-      match aim.forecast(game.station, who, Route { end: target }) {
-        :clear => {}
-        :blocked(other) => <Bubble
-          who={other}
-          text="{game.station.name(other)} is in the way"
-          tone={:bad}
-        />
-        :bump(other, :splits) => <Bubble who={other} text="Splits a loop" tone={:good}/>
-        :bump(other, :joins) => <Bubble who={other} text="Joins two loops" tone={:bad}/>
-        :bump(other, :unsure) => <Bubble who={other} text="Anyone's guess" tone={:plain}/>
+      forecast = aim.forecast(game.station, who, Route { end: target })
+      if subject(forecast) is some(feet) {
+        <Bubble feet={feet} text={wording(forecast)} tone={tone(forecast)}/>
       }
     </g>
+  }
+}
+
+// Where the person or the steam is that a forecast is about.
+fn subject(forecast: Forecast) -> Vector? {
+  match forecast.meeting {
+    :blocked(other) | :bump(other, _) => game.station.seen_at(other)
+    :clear => forecast.steam?.center
+  }
+}
+
+fn wording(forecast: Forecast) -> Text {
+  meeting = match forecast.meeting {
+    :clear => return "Through steam"
+    :blocked(other) => "{game.station.name(other)} is in the way"
+    :bump(_, :splits) => "Splits a loop"
+    :bump(_, :joins) => "Joins two loops"
+    :bump(_, :unsure) => "Anyone's guess"
+  }
+
+  if forecast.steam is none { meeting } else { "{meeting}, through steam" }
+}
+
+fn tone(forecast: Forecast) -> Tone {
+  match (forecast.meeting, forecast.steam) {
+    (:bump(_, :splits), none) => :good
+    (:bump(_, :unsure), none) => :plain
+    else => :bad
   }
 }
 
@@ -67,14 +88,18 @@ pub view Prospects() {
   if controls.aiming is some(who) and controls.target is none {
     <g class="prospects">
       for other in game.station.in_sight() {
-        match aim.forecast(game.station, who, Route { end: :person(other) }) {
+        match aim.forecast(game.station, who, Route { end: :person(other) }).meeting {
           :blocked(first) => <Bubble
-            who={other}
+            feet={game.station.seen_at(other)}
             text="Behind {game.station.name(first)}"
             tone={:plain}
           />
-          :bump(_, :splits) => <Bubble who={other} text="Splits" tone={:good}/>
-          :bump(_, :joins) => <Bubble who={other} text="Joins" tone={:bad}/>
+          :bump(_, :splits) => <Bubble
+            feet={game.station.seen_at(other)}
+            text="Splits"
+            tone={:good}
+          />
+          :bump(_, :joins) => <Bubble feet={game.station.seen_at(other)} text="Joins" tone={:bad}/>
           :bump(_, :unsure) | :clear => {}
         }
       }

@@ -3,6 +3,7 @@ import ./hall
 import ./loops { Effect }
 import ./scene { Bystander, Scene }
 import ./station { Station }
+import ./steam { Vent }
 import ./vector { Vector }
 import ./walker { Route, Target }
 
@@ -24,7 +25,8 @@ pub fn target_at(station: Station, point: Vector) -> Target {
 
 fn scene_around(station: Station, who: Int) -> Scene {
   others = station.in_sight().filter(other => other != who)
-  Scene { bystanders: others.map(other => Bystander { who: other, feet: station.seen_at(other) }) }
+  bystanders = others.map(other => Bystander { who: other, feet: station.seen_at(other) })
+  Scene { bystanders, vents: station.vents() }
 }
 
 // The points that a route passes through, from where its walker now stands.
@@ -37,20 +39,28 @@ pub fn line_of(station: Station, who: Int, route: Route) -> List<Vector> {
   [station.seen_at(who)] + (route.bends + [end]).map(stop => hall.nearest_on_floor(stop))
 }
 
-pub type Forecast = clear | blocked(Int) | bump(Int, Effect)
+pub type Meeting = clear | blocked(Int) | bump(Int, Effect)
+
+// `steam` is hissing or billowing, and the route is in it before it meets anyone.
+pub data Forecast { meeting: Meeting, steam: Vent? }
 
 // What a nudge would do if everyone else stood still, as far as the player can tell.
 pub fn forecast(station: Station, who: Int, route: Route) -> Forecast {
   // "Splits a loop" and "Joins two loops" are true of the real bags, for the bump that's aimed.
-  claim if result is :bump(other, effect) {
+  claim if result.meeting is :bump(other, effect) {
     route.end == :person(other) and loops.is_true_of(effect, station.tags(), who, other)
   }
 
-  claim if result is :bump(other, effect) {
+  claim if result.meeting is :bump(other, effect) {
     loops.is_sure_if_known(effect, station.threads(), who, other)
   }
 
-  struck = scene_around(station, who).first_met(line_of(station, who, route)) else return :clear
-  if route.end != :person(struck) { return :blocked(struck) }
-  :bump(struck, loops.effect_of_bump(station.threads(), who, struck))
+  found = scene_around(station, who).walk(line_of(station, who, route))
+  meeting: Meeting = match found.who {
+    none => :clear
+    some(struck) if route.end != :person(struck) => :blocked(struck)
+    some(struck) => :bump(struck, loops.effect_of_bump(station.threads(), who, struck))
+  }
+
+  Forecast { meeting, steam: found.steam }
 }

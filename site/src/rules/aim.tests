@@ -5,12 +5,12 @@ import ./station { bumps, set_plan, staged }
 test "a forecast names whoever would be hit" {
   var station = Station(:dawn, 1, :in_order)
   (from, to) = (station.seen_at(0), station.seen_at(1))
-  expect forecast(station, 0, straight(:person(0))) == :clear
-  expect forecast(station, 0, straight(:spot((from + to) / 2.0))) == :clear
-  expect forecast(station, 0, straight(:spot(to + (to - from).unit()))) == :blocked(1)
-  expect forecast(station, 0, straight(:person(1))) == :bump(1, :unsure)
+  expect forecast(station, 0, straight(:person(0))).meeting == :clear
+  expect forecast(station, 0, straight(:spot((from + to) / 2.0))).meeting == :clear
+  expect forecast(station, 0, straight(:spot(to + (to - from).unit()))).meeting == :blocked(1)
+  expect forecast(station, 0, straight(:person(1))).meeting == :bump(1, :unsure)
   _ = station.peek(0)
-  expect forecast(station, 0, straight(:person(1))) == :bump(1, :splits)
+  expect forecast(station, 0, straight(:person(1))).meeting == :bump(1, :splits)
 }
 
 pub const row: List<(F64, F64)> = [(280.0, 260.0), (480.0, 260.0), (680.0, 260.0)]
@@ -21,8 +21,8 @@ fn over_bruno() -> Route {
 
 test "a straight route meets whoever is in the middle, and one that bends passes them" {
   var station = staged(row)
-  expect forecast(station, 0, straight(:person(2))) == :blocked(1)
-  expect forecast(station, 0, over_bruno()) == :bump(2, :splits)
+  expect forecast(station, 0, straight(:person(2))).meeting == :blocked(1)
+  expect forecast(station, 0, over_bruno()).meeting == :bump(2, :splits)
   station.nudge(0, over_bruno())
   expect bumps(station.advance(3s)) == [:bump(0, 2, :splits, [0, 2])]
   expect station.threads()[..3] == [0, 3, 2]
@@ -76,7 +76,7 @@ test "a route that's given during an apology starts from where it was drawn" {
 
   // If she stepped back first, this would take her into Cleo.
   past_cleo = straight(:spot(point(386.0, 150.0)))
-  expect forecast(station, 0, past_cleo) == :clear
+  expect forecast(station, 0, past_cleo).meeting == :clear
   station.nudge(0, past_cleo)
   expect station.advance(2s).is_empty() and station.seen_at(0) == point(386.0, 150.0)
 }
@@ -118,11 +118,63 @@ test "if everyone else stands still, any route first meets just whom the forecas
     other = rng.below(spots.size)
     end: Target = if other == 0 { :spot(point(stops[0].0, stops[0].1)) } else { :person(other) }
     route = via(stops[1..], end)
-    named = match forecast(station, 0, route) {
+    named = match forecast(station, 0, route).meeting {
       :blocked(who) | :bump(who, _) => some(who)
       :clear => none
     }
 
     expect first_bumped(station, route, 1ms * rng.between(4, 20)) == named
   }
+}
+
+test "a forecast warns of steam that's hissing or billowing, if the route gets there first" {
+  for (clock, is_steaming) in [(1.9s, false), (2s, true), (9.9s, true), (10s, false)] {
+    station = staged([(100.0, 410.0), (100.0, 250.0), (450.0, 410.0)], clock: clock)
+    through = forecast(station, 0, straight(:person(2)))
+    expect through.meeting == :bump(2, :splits) and (through.steam is not none) == is_steaming
+    expect forecast(station, 0, via([(100.0, 280.0), (270.0, 410.0)], :person(2)))
+      == Forecast { meeting: :blocked(1), steam: none }
+
+    // The cloud's edge is at 505.
+    for y in [504.0, 506.0] {
+      skirting = forecast(station, 0, via([(100.0, y), (450.0, y)], :person(2)))
+      expect (skirting.steam is not none) == (is_steaming and y < 505.0)
+    }
+  }
+}
+
+test "a bump at the edge of hissing steam has no warning if the walker stays outside" {
+  station = staged([(100.0, 410.0), (each(210.0, 220.0), 410.0)], clock: 3s)
+  warning = forecast(station, 0, straight(:person(1))).steam
+  expect (warning is none) == (station.seen_at(1).x == 210.0)
+}
+
+test "a route through a cloud names nobody in it, and takes the walker's thread" {
+  var station = staged([(100.0, 410.0), each((270.0, 340.0), (300.0, 480.0))], clock: 6s)
+  beyond = via([(270.0, 420.0)], :spot(point(450.0, 410.0)))
+  warning = Forecast { meeting: :clear, steam: station.vents()[0] }
+  expect forecast(station, 0, beyond) == warning
+  expect forecast(staged([(100.0, 410.0), (270.0, 420.0)], clock: 6s), 0, beyond) == warning
+
+  station.nudge(0, beyond)
+  expect station.threads()[0] == 2 and station.advance(2s).is_empty()
+  expect station.threads()[0] is none and station.seen_at(0) == point(450.0, 410.0)
+}
+
+// Where Ada is seen to walk after Bruno, whom the steam covers as she sets off.
+fn chase(bruno: (F64, F64)) -> List<List<Vector>> {
+  var station = staged([(600.0, 410.0), bruno], clock: 5.99s), seen = List<List<Vector>>()
+  station.nudge(0, straight(:person(1)))
+  while station.advance(20ms).is_empty() {
+    if station.is_in_sight(0) and station.walker(0).plan is :nudged(route) {
+      seen.push(line_of(station, 0, route))
+    }
+  }
+
+  expect station.clock < 9s and station.bump_count == 1
+  seen
+}
+
+test "someone who follows a traveler into a cloud doesn't show where in it they stand" {
+  expect chase((270.0, 330.0)) == chase((250.0, 490.0)) and chase((270.0, 330.0)).size > 50
 }

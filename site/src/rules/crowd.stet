@@ -1,6 +1,7 @@
 // How the travelers move, and when they collide. It knows nothing of their bags.
 import random { Rng }
 import ./hall
+import ./steam { Vent }
 import ./vector { Vector }
 import ./walker { Route, Walker, apology_time }
 
@@ -39,7 +40,7 @@ pub spec fn Crowd.both_apologize(self, collision: Collision) -> Bool {
 }
 
 // Moves everyone a step, and returns the collisions in the order that they happened.
-pub fn Crowd.advance(edit self, elapsed: Duration) -> List<Collision> {
+pub fn Crowd.advance(edit self, elapsed: Duration, vents: [Vent]) -> List<Collision> {
   claim nobody_comes_back(old @walkers, @walkers)
   claim every collision in result { is_between_two_here(collision, old @walkers) }
   claim if elapsed < apology_time {
@@ -74,7 +75,7 @@ pub fn Crowd.advance(edit self, elapsed: Duration) -> List<Collision> {
       @step_back(who, elapsed)
     } else if @walkers[who].plan is :rest(time_left) {
       @rest(who, time_left - elapsed)
-    } else if @walk(who, elapsed) is some(other) {
+    } else if @walk(who, elapsed, vents) is some(other) {
       collisions.push(Collision { mover: who, other })
     }
   }
@@ -82,21 +83,25 @@ pub fn Crowd.advance(edit self, elapsed: Duration) -> List<Collision> {
   collisions
 }
 
-pub fn Crowd.goal(self, who: Int) -> Vector {
+fn Crowd.goal(self, who: Int, vents: [Vent]) -> Vector {
   match @walkers[who].plan {
     :enter(spot) | :stroll(spot) | :drift(spot) | :make_way(spot) => spot
-    :nudged(route) => @next_stop(route)
+    :nudged(route) => @next_stop(who, route, vents)
     :board | :run => hall.door(@walkers[who].platform)
     :rest(_) | :gone => @walkers[who].position
   }
 }
 
-fn Crowd.next_stop(self, route: Route) -> Vector {
+fn Crowd.next_stop(self, who: Int, route: Route, vents: [Vent]) -> Vector {
   if route.bends.first() is some(bend) { return bend }
-  match route.end {
-    :spot(spot) => spot
-    :person(other) => hall.nearest_on_floor(@walkers[other].position)
+  there = match route.end {
+    :spot(spot) => return spot
+    :person(other) => @walkers[other].position
   }
+
+  // To head straight for someone in a cloud would point them out, until it hides the walker too.
+  cloud = vents.first_where(vent => vent.hides(there) and not vent.hides(@walkers[who].position))
+  cloud?.center else hall.nearest_on_floor(there)
 }
 
 fn Crowd.step_back(edit self, who: Int, elapsed: Duration) {
@@ -120,7 +125,7 @@ fn Crowd.rest(edit self, who: Int, time_left: Duration) {
 }
 
 // Returns whoever this step ran into.
-fn Crowd.walk(edit self, who: Int, elapsed: Duration) -> Int? {
+fn Crowd.walk(edit self, who: Int, elapsed: Duration, vents: [Vent]) -> Int? {
   require @walkers[who].is_here()
   claim nobody_comes_back(old @walkers, @walkers)
   claim if result is some(other) {
@@ -137,8 +142,8 @@ fn Crowd.walk(edit self, who: Int, elapsed: Duration) -> Int? {
   }
 
   stride = @pass_bends(who, @walkers[who].plan.speed * elapsed.float_seconds())
-  (plan, here, goal) = (@walkers[who].plan, @walkers[who].position, @goal(who))
-  heading = @heading(who)
+  (plan, here, goal) = (@walkers[who].plan, @walkers[who].position, @goal(who, vents))
+  heading = @heading(who, goal)
 
   // A route is walked to its very end and no farther, since that's what its forecast covers.
   is_last_step = plan is :nudged(_) and here.distance_to(goal) <= stride
@@ -166,7 +171,7 @@ fn Crowd.walk(edit self, who: Int, elapsed: Duration) -> Int? {
 
   @walkers[who].position = next
   if heading.x.abs() > 0.2 { @walkers[who].faces_left = heading.x < 0.0 }
-  @stop_if_arrived(who, if plan is :nudged(_) { 0.0 } else { stride })
+  @stop_if_arrived(who, goal, if plan is :nudged(_) { 0.0 } else { stride })
   none
 }
 
@@ -209,8 +214,7 @@ pub fn walk_until_contact(from: Vector, to: Vector, bystander: Vector) -> F64? {
   along - (contact * contact - aside * aside).sqrt()
 }
 
-fn Crowd.stop_if_arrived(edit self, who: Int, stride: F64) {
-  goal = @goal(who)
+fn Crowd.stop_if_arrived(edit self, who: Int, goal: Vector, stride: F64) {
   edit walker = @walkers[who]
   if walker.plan is :board | :run {
     if hall.is_in_doorway(walker.position, walker.platform) { walker.plan = :gone }
@@ -237,9 +241,9 @@ fn Crowd.approached(self, who: Int, next: Vector, range: F64) -> List<Int> {
   found
 }
 
-fn Crowd.heading(self, who: Int) -> Vector {
+fn Crowd.heading(self, who: Int, goal: Vector) -> Vector {
   here = @walkers[who].position
-  ahead = (@goal(who) - here).unit()
+  ahead = (goal - here).unit()
   if not @walkers[who].plan.dodges { return ahead }
 
   var heading = ahead

@@ -11,7 +11,7 @@ fn crowd_of(take walkers: List<Walker>) -> Crowd { Crowd { walkers, rng: random.
 fn run_for(edit crowd: Crowd, time: Duration) -> List<(Int, Int)> {
   var pairs = List<(Int, Int)>()
   for _ in 0..time / 20ms {
-    for collision in crowd.advance(20ms) { pairs.push((collision.mover, collision.other)) }
+    for collision in crowd.advance(20ms, []) { pairs.push((collision.mover, collision.other)) }
   }
 
   pairs

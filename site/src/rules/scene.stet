@@ -1,24 +1,34 @@
 // What the player can see of the floor around one traveler. Routes are judged by this alone, so
 // they can't give away a tag or anyone who's hidden.
 import ./crowd { hair, walk_until_contact }
+import ./steam { Vent }
 import ./vector { Vector }
 
 pub data Bystander { who: Int, feet: Vector }
 
-pub data Scene { bystanders: List<Bystander> }
+pub data Scene { bystanders: List<Bystander>, vents: List<Vent> }
 
-// The first person that someone would run into by walking from point to point.
-pub fn Scene.first_met(self, line: [Vector]) -> Int? {
+// The first person that a walk runs into, and any steam that it's in before then.
+pub data Encounter { who: Int? = none, steam: Vent? = none }
+
+pub fn Scene.walk(self, line: [Vector]) -> Encounter {
+  var found = Encounter {}
   for i in 1..line.size {
     (from, to) = (line[i - 1], line[i])
-    var first: Int? = none, nearest = from.distance_to(to)
+    var nearest = from.distance_to(to)
     for other in @bystanders {
       walk = walk_until_contact(from, to, other.feet) else continue
-      if walk < nearest - hair { (first, nearest) = (other.who, walk) }
+      if walk < nearest - hair { (found.who, nearest) = (other.who, walk) }
     }
 
-    if first is not none { return first }
+    if found.steam is none {
+      stop = from + (to - from).limited_to(nearest)
+      found.steam =
+        @vents.first_where(vent => vent.threatens(vent.center.nearest_between(from, stop)))
+    }
+
+    if found.who is not none { break }
   }
 
-  none
+  found
 }

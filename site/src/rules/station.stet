@@ -326,7 +326,7 @@ fn Station.move_crowd_and_steam(edit self, elapsed: Duration) -> List<Collision>
   }
 
   @clock += elapsed
-  collisions = @crowd.advance(elapsed)
+  collisions = @crowd.advance(elapsed, steam.vents(@shift, @clock))
   for who, walker in @crowd.walkers {
     if is_hidden(walker, @shift, @clock) { @luggage.lose_sight_of(who) }
   }

@@ -189,7 +189,8 @@ test "a bump with someone in the street is only heard, and takes the thread" {
 
 test "a nudge stops at the first traveler, though the same stride would have reached another" {
   var station = posed(:dawn, [(373.0, 438.0), (200.0, 400.0), (400.0, 400.0)])
-  expect station.peek(1) and aim.forecast(station, 1, straight(:person(2))) == :bump(2, :splits)
+  expect station.peek(1)
+    and aim.forecast(station, 1, straight(:person(2))).meeting == :bump(2, :splits)
   station.nudge(1, straight(:person(2)))
   expect station.advance(1s) == [:bump(1, 2, :splits, [2])]
 }
@@ -203,8 +204,11 @@ test "if everyone else stands still, a nudge hits just whom the forecast named" 
 
   for target in 1..6 {
     var station = posed(:morning, spots), events = List<Event>()
-    (:blocked(named) | :bump(named, _)) =
-      aim.forecast(station, 0, straight(:person(target))) else panic("a traveler is aimed at")
+    (:blocked(named) | :bump(named, _)) = aim.forecast(
+      station,
+      0,
+      straight(:person(target)),
+    ).meeting else panic("a traveler is aimed at")
     station.nudge(0, straight(:person(target)))
     frame = 1ms * rng.between(2, 20)
     while station.clock < 2s { events.append(station.advance(frame)) }

@@ -31,6 +31,11 @@ pub fn Vent.hides(self, point: Vector) -> Bool {
   @pressure == :billowing and @center.distance_to(point) < radius
 }
 
+// Whether this point is in steam that's hissing or billowing.
+pub fn Vent.threatens(self, point: Vector) -> Bool {
+  @pressure != :quiet and @center.distance_to(point) < radius
+}
+
 pub fn cloud_at(shift: Shift, clock: Duration, point: Vector) -> Vent? {
   vents(shift, clock).first_where(vent => vent.hides(point))
 }

@@ -17,4 +17,10 @@ pub fn Vector.unit(self) -> Vector {
   if @length() == 0.0 { self } else { self / @length() }
 }
 
+pub fn Vector.nearest_between(self, from: Vector, to: Vector) -> Vector {
+  ahead = (to - from).unit()
+  along = (self - from).dot(ahead)
+  if along >= from.distance_to(to) { to } else { from + ahead * max(along, 0.0) }
+}
+
 pub fn Vector.limited_to(self, length: F64) -> Vector { @unit() * min(@length(), length) }
