@@ -6,6 +6,7 @@ import ./station { Station }
 import ./steam { Vent }
 import ./vector { Vector }
 import ./walker { Route, Target }
+import ./way
 
 // A traveler's position is at their feet, but people point at the middle.
 const body_center = Vector { x: 0.0, y: -22.0 }
@@ -37,6 +38,20 @@ pub fn line_of(station: Station, who: Int, route: Route) -> List<Vector> {
   }
 
   [station.seen_at(who)] + (route.bends + [end]).map(stop => hall.nearest_on_floor(stop))
+}
+
+// A route that's on offer. With `has_no_way`, it's straight because no way round was found.
+pub data Aim { route: Route, has_no_way: Bool = false }
+
+// The route for a nudge that isn't drawn.
+pub fn without_drawing(station: Station, who: Int, end: Target) -> Aim {
+  straight = Route { end }
+  :person(other) = end else return Aim { route: straight }
+  if other == who { return Aim { route: straight } }
+  target = Bystander { who: other, feet: station.seen_at(other) }
+  bends = way.find(scene_around(station, who), station.seen_at(who), target)
+    else return Aim { route: straight, has_no_way: true }
+  Aim { route: Route { bends, end } }
 }
 
 pub type Meeting = clear | blocked(Int) | bump(Int, Effect)

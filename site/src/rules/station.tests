@@ -81,9 +81,9 @@ fn posed(shift: Shift, spots: [(F64, F64)]) -> Station {
 }
 
 // Ada, Bruno, Cleo and so on stand still at these spots, and nobody else is here or due. Ada and
-// Cleo have each other's bags, and every tag has been read. Their train leaves from (360, 150) in
-// 40 seconds. The vent at (270, 410) hisses when the clock reaches 2 seconds, and billows from 6
-// to 10.
+// Cleo have each other's bags, and every tag in sight has been read. Cleo's train leaves in 35
+// seconds, and the others' from (360, 150) in 40. The vent at (270, 410) hisses when the clock
+// reaches 2 seconds, and billows from 6 to 10.
 pub fn staged(spots: [(F64, F64)], clock: Duration = 0s) -> Station {
   // Those who have no spot have gone, and are there only to own the others' bags.
   count = max(spots.size, 4)
@@ -96,6 +96,7 @@ pub fn staged(spots: [(F64, F64)], clock: Duration = 0s) -> Station {
       none => Walker { position: hall.top_left, platform: :two, plan: :gone }
     })
 
+    if who == 2 { walkers[who].platform = :three }
     if not is_hidden(walkers[who], :noon, clock) { luggage.peek(who) }
   }
 
@@ -103,7 +104,7 @@ pub fn staged(spots: [(F64, F64)], clock: Duration = 0s) -> Station {
     shift: :noon,
     cast: Character.all,
     crowd: Crowd { walkers, rng: random.new(1) },
-    timetable: Timetable([40s; 4]),
+    timetable: Timetable([40s, 40s, 35s, 40s]),
     clock,
     waves_due: [],
     luggage,
