@@ -53,7 +53,7 @@ test "a bubble stops naming a bag once a bump that's only heard has taken it"
     with Luck = LoadedDice { seed: 0 } {
   tab = begin(:noon)
   wait(5.9s)
-  [_, _, _, _, mover, _, other] = names(tab) else panic("seven start")
+  [other, _, _, _, mover, _, _] = names(tab) else panic("seven start")
   tap(tab, mover)
   expect tab.count(css(".remarks .bubble")) == 1
   bump(tab, mover, other)

@@ -1,9 +1,9 @@
 // Peeking and nudging. A traveler can be dragged, or tapped and then sent with a second tap.
 import ./game
-import ./rules/aim
+import ./rules/aim { Aim }
 import ./rules/hall
 import ./rules/vector { Vector }
-import ./rules/walker { Route, Target }
+import ./rules/walker { Target }
 
 // A press that moves fewer screen pixels than this is a tap.
 const drag_pixels = 10.0
@@ -20,6 +20,13 @@ var picked: Int? = none
 pub live aiming: Int? = if @picked is some(who) and game.can_nudge(who) { who } else { none }
 
 pub live target: Target? = @pointer.map(point => aim.target_at(game.station, point))
+
+// The route that the pointer is offering.
+pub live offer: Aim? = if @aiming is some(who) and @target is some(end) {
+  aim.without_drawing(game.station, who, end)
+} else {
+  none
+}
 
 // A pause ends a gesture, and so does losing the traveler to the steam or their train.
 task drop_lost_traveler {
@@ -88,6 +95,9 @@ pub fn step_aside(direction: Vector) {
 }
 
 fn send(to: Target) {
-  if @aiming is some(who) { game.nudge(who, Route { end: to }) }
+  if @aiming is some(who) {
+    game.nudge(who, aim.without_drawing(game.station, who, to).route)
+  }
+
   cancel()
 }

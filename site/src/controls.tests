@@ -1,15 +1,11 @@
 import test_tabs { BrowserTab, css, open_blank_tab, wait }
 import ./luck { Luck }
 import ./playing {
-  LoadedDice, begin, bump, feet, names, nearest_to_the_vent, send_to_the_vent, tag,
+  LoadedDice, begin, bump, feet, line_in, names, nearest_to_the_vent, place, point_to, read_the_row,
+  row_of_three, send_to_spot, send_to_the_vent, tag,
 }
 
 with test_tabs, Luck = LoadedDice {}
-
-fn point_to(tab: BrowserTab, name: Str) {
-  (x, y) = feet(tab, name)
-  tab.point_at(css(".concourse"), x, y - 25.0)
-}
 
 fn is_aiming(tab: BrowserTab) -> Bool { tab.count(css(".aim")) == 1 }
 fn orders(tab: BrowserTab) -> Int { tab.count(css(".order")) }
@@ -137,29 +133,35 @@ test "a player with only a keyboard is shown what a bump would do" {
   expect tab.count(css(".prospects .bubble")) == 0
 }
 
-test "whatever the pointer finds out about a bump, the keyboard is told too" {
-  set_time_limit(120s)
-  tab = begin(:morning)
+// Expects the keyboard's forecasts to match the pointer's, and returns the first word of each.
+fn compare_forecasts(tab: BrowserTab) -> Set<Text> {
   everyone = names(tab)
-  for name in everyone[2..] { playing.tap(tab, name) }
   var kinds = Set<Text>()
   for mover in everyone {
     var found = List<Text>()
-    tab.press("shift+{mover.first_bytes(1).lower_ascii()}")
+    playing.pick(tab, mover)
     told = tab.texts(css(".prospects .bubble"))
     for name in everyone {
       point_to(tab, name)
-      [word, ..] = tab.texts(css(".outlook"))[0].words().list() else continue
-      kinds.add(if everyone.has(word) { "blocked" } else { word })
+      words = tab.texts(css(".outlook"))[0].words().list()
+      word = words.first() else continue
+      kinds.add(word)
       if word != "Anyone's" {
-        found.push(if everyone.has(word) { "Behind {word}" } else { word })
+        found.push(if word == "No" { "Behind {words[3]}" } else { word })
       }
     }
 
     expect told == found and tab.count(css(".prospects .bubble")) == 0
   }
 
-  expect kinds == Set.of(["Splits", "Joins", "Anyone's", "blocked"])
+  kinds
+}
+
+test "whatever the pointer finds out about a bump, the keyboard is told too" {
+  set_time_limit(120s)
+  tab = begin(:morning)
+  for name in names(tab)[2..] { playing.tap(tab, name) }
+  expect compare_forecasts(tab) == Set.of(["Splits", "Joins", "Anyone's"])
 }
 
 test "those forecasts stay out of a finger's way" {
@@ -180,7 +182,55 @@ test "an aim through hissing steam is warned of it" {
   tab = begin(:noon)
   wait(3s)
   first = nearest_to_the_vent(tab)
-  tab.press("shift+{first.first_bytes(1).lower_ascii()}")
+  playing.pick(tab, first)
   tab.point_at(css(".concourse"), 270.0, 410.0)
   expect tab.texts(css(".outlook")) == ["Through steam"]
+}
+
+test "the keys and two taps take the way round that the hint draws" with Luck = row_of_three {
+  set_time_limit(120s)
+  tab = begin(:dawn)
+  (mover, middle, owner) = read_the_row(tab)
+  expect tab.has_text(css(".prompt"), "Drag {mover} into {owner} ")
+  expect not tab.has_text(css(".prompt"), "in the way")
+  way = line_in(tab, ".hint")
+  expect way.size > 2 and way[0] == place(tab, mover) and way.last() == place(tab, owner)
+
+  playing.tap(tab, mover)
+  if each(true, false) {
+    playing.tap(tab, owner)
+  } else {
+    point_to(tab, owner)
+    expect tab.texts(css(".outlook")) == ["Splits a loop"]
+    tab.pointer_down()
+    tab.pointer_up()
+  }
+
+  // The others stroll about meanwhile, and the bends stay put.
+  wait(1.6s)
+  left = line_in(tab, ".order")
+  expect left[0] == place(tab, mover) and left.last() == place(tab, owner)
+  expect left[1..left.size - 1] == way[1..way.size - 1]
+  while orders(tab) > 0 { wait(200ms) }
+  expect [tag(tab, owner), tag(tab, middle)] == ["✓", mover.first_bytes(1)]
+}
+
+test "with no way round, the hint and the forecast say so, and the walker goes straight"
+    with Luck = row_of_three {
+  set_time_limit(120s)
+  tab = begin(:dawn)
+  (mover, guard, owner) = read_the_row(tab)
+  send_to_spot(tab, guard, 80.0, 548.0)
+  wait(1.2s)
+  send_to_spot(tab, owner, 45.0, 580.0)
+  wait(1.4s)
+  expect tab.has_text(css(".prompt"), "Drag {mover} into {owner} ")
+  expect tab.has_text(css(".prompt"), ". {guard} is in the way.")
+
+  expect compare_forecasts(tab) == Set.of(["No", "Splits"])
+  playing.pick(tab, mover)
+  point_to(tab, owner)
+  expect tab.texts(css(".outlook")) == ["No way round. {guard} is in the way"]
+  playing.tap(tab, owner)
+  expect line_in(tab, ".order") == [place(tab, mover), "45.0 580.0"]
 }

@@ -4,6 +4,7 @@ import ./controls
 import ./luck { Luck }
 import ./montage/endings
 import ./rules/advice { Advice }
+import ./rules/aim { Aim }
 import ./rules/demo
 import ./rules/shift { Shift }
 import ./rules/station { Station }
@@ -25,6 +26,12 @@ pub var is_hinting = false
 
 pub live hint: Advice? = if @is_hinting and @phase == :playing {
   advice.for_station(@station)
+} else {
+  none
+}
+
+pub live hinted_way: Aim? = if @hint is some(:bump(mover, target, _)) {
+  aim.without_drawing(@station, mover, :person(target))
 } else {
   none
 }

@@ -40,9 +40,40 @@ pub fn feet(tab: BrowserTab, name: Str) -> (F64, F64) {
   (x, y)
 }
 
+pub fn pick(tab: BrowserTab, name: Str) { tab.press("shift+{name.first_bytes(1).lower_ascii()}") }
+
+pub fn point_to(tab: BrowserTab, name: Str) {
+  (x, y) = feet(tab, name)
+  tab.point_at(css(".concourse"), x, y - 25.0)
+}
+
+pub fn send_to_spot(tab: BrowserTab, name: Str, x: F64, y: F64) {
+  pick(tab, name)
+  tab.point_at(css(".concourse"), x, y)
+  tab.pointer_down()
+  tab.pointer_up()
+}
+
+// The points of the one line that's drawn in this part of the picture.
+pub fn line_in(tab: BrowserTab, part: Str) -> List<Text> {
+  path = tab.attribute(css("{part} path:last-of-type"), "d") else panic("it has no line")
+  path.replace("M ", "").split_text(" L ").list().map(point => "{point}")
+}
+
+// With these dice, the first shift's three stand in a row, at about (848, 318), (460, 370) and
+// (90, 452). The hint names the outer two.
+pub const row_of_three = LoadedDice { seed: 10 }
+
+// Reads their tags, and returns them from right to left.
+pub fn read_the_row(tab: BrowserTab) -> (Text, Text, Text) {
+  [right, left, middle] = names(tab) else panic("three start")
+  for name in [right, middle, left] { tap(tab, name) }
+  (right, middle, left)
+}
+
 // Sends one traveler at another, and waits for the apology.
 pub fn bump(tab: BrowserTab, mover: Str, other: Str) {
-  tab.press("shift+{mover.first_bytes(1).lower_ascii()}")
+  pick(tab, mover)
   tap(tab, other)
   expect becomes_true(8s, () => tab.count(css(".order")) == 0)
 }
@@ -54,10 +85,7 @@ pub fn nearest_to_the_vent(tab: BrowserTab) -> Text {
 // Sends whoever is nearest to the first vent, since they can get there without a bump.
 pub fn send_to_the_vent(tab: BrowserTab) -> Text {
   first = nearest_to_the_vent(tab)
-  tab.press("shift+{first.first_bytes(1).lower_ascii()}")
-  tab.point_at(css(".concourse"), 270.0, 410.0)
-  tab.pointer_down()
-  tab.pointer_up()
+  send_to_spot(tab, first, 270.0, 410.0)
   first
 }
 

@@ -3,6 +3,7 @@ import icons { Icon }
 import ../commentary
 import ../controls
 import ../game
+import ../rules/aim
 
 pub view Announcer() {
   <div class="announcer">
@@ -35,7 +36,17 @@ fn prompt() -> Text {
     some(:bump(mover, target, urgent)) => {
       pair = "{game.station.name(mover)} into {game.station.name(target)}"
       platform = game.station.walker(urgent).platform.number()
-      "Drag {pair} to split the known loop that departs first, from platform {platform}."
+      advice = "Drag {pair} to split the known loop that departs first, from platform {platform}."
+      if obstacle(mover) is some(name) { "{advice} {name} is in the way." } else { advice }
     }
   }
+}
+
+// Who or what the hint has found no way round.
+fn obstacle(mover: Int) -> Text? {
+  way = try game.hinted_way
+  if not way.has_no_way { return none }
+  forecast = aim.forecast(game.station, mover, way.route)
+  if forecast.meeting is :blocked(other) { return game.station.name(other) }
+  forecast.steam.map(_ => "Steam")
 }

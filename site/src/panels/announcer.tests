@@ -1,6 +1,6 @@
 import test_tabs { css, wait }
 import ../luck { Luck }
-import ../playing { LoadedDice, begin, names, place, tap }
+import ../playing { LoadedDice, begin, line_in, names, place, tap }
 
 with test_tabs, Luck = LoadedDice {}
 
@@ -32,7 +32,10 @@ test "the hint moves to a more urgent loop only once that's known" {
   (mover, urgent) = (everyone[(at + 3) % 4], everyone[at])
   expect tab.texts(css(".prompt"))
     == ["Drag {mover} into {urgent} to split the known loop that departs first, from platform 1."]
-  expect tab.attribute(css(".hint path"), "d") == "M {place(tab, mover)} L {place(tab, urgent)}"
+
+  // Someone stands between them.
+  way = line_in(tab, ".hint")
+  expect way.size == 4 and [way[0], way[3]] == [place(tab, mover), place(tab, urgent)]
 }
 
 test "once a traveler's own bag has left, the hint has them hand over the one that they hold" {

@@ -1,7 +1,7 @@
 // The marks that help with steering: where travelers were sent, the hint, and what an aim would do.
 import ../controls
 import ../game
-import ../rules/aim { Forecast }
+import ../rules/aim { Aim, Forecast }
 import ../rules/vector { Vector }
 import ../rules/walker { Route }
 import ./bubble { Bubble, Tone }
@@ -15,9 +15,9 @@ pub view Paths() {
   }
   <g class="hint">
     match game.hint {
-      some(:bump(mover, target, _)) => {
+      some(:bump(mover, _, _)) => {
         <Ring at={game.station.seen_at(mover)}/>
-        <Track who={mover} route={Route { end: :person(target) }}/>
+        if game.hinted_way is some(way) { <Track who={mover} route={way.route}/> }
       }
       some(:peek(who)) => <Ring at={game.station.seen_at(who)}/>
       else => {}
@@ -26,8 +26,8 @@ pub view Paths() {
   if controls.aiming is some(who) {
     <g class="aim">
       <Ring at={game.station.seen_at(who)}/>
-      if controls.target is some(target) {
-        <Track who={who} route={Route { end: target }}/>
+      if controls.offer is some(offer) {
+        <Track who={who} route={offer.route}/>
       }
     </g>
   }
@@ -45,11 +45,11 @@ view Ring(at: Vector) {
 }
 
 pub view Outlook() {
-  if controls.aiming is some(who) and controls.target is some(target) {
+  if controls.aiming is some(who) and controls.offer is some(offer) {
     <g class="outlook">
-      forecast = aim.forecast(game.station, who, Route { end: target })
+      forecast = aim.forecast(game.station, who, offer.route)
       if subject(forecast) is some(feet) {
-        <Bubble feet={feet} text={wording(forecast)} tone={tone(forecast)}/>
+        <Bubble feet={feet} text={wording(offer, forecast)} tone={tone(forecast)}/>
       }
     </g>
   }
@@ -63,7 +63,7 @@ fn subject(forecast: Forecast) -> Vector? {
   }
 }
 
-fn wording(forecast: Forecast) -> Text {
+fn wording(offer: Aim, forecast: Forecast) -> Text {
   meeting = match forecast.meeting {
     :clear => return "Through steam"
     :blocked(other) => "{game.station.name(other)} is in the way"
@@ -72,7 +72,8 @@ fn wording(forecast: Forecast) -> Text {
     :bump(_, :unsure) => "Anyone's guess"
   }
 
-  if forecast.steam is none { meeting } else { "{meeting}, through steam" }
+  outlook = if forecast.steam is none { meeting } else { "{meeting}, through steam" }
+  if offer.has_no_way { "No way round. {outlook}" } else { outlook }
 }
 
 fn tone(forecast: Forecast) -> Tone {
@@ -88,7 +89,8 @@ pub view Prospects() {
   if controls.aiming is some(who) and controls.target is none {
     <g class="prospects">
       for other in game.station.in_sight() {
-        match aim.forecast(game.station, who, Route { end: :person(other) }).meeting {
+        offer = aim.without_drawing(game.station, who, :person(other))
+        match aim.forecast(game.station, who, offer.route).meeting {
           :blocked(first) => <Bubble
             feet={game.station.seen_at(other)}
             text="Behind {game.station.name(first)}"

@@ -1,4 +1,4 @@
-import ./routes { straight }
+import ./aim
 import ./shift { Shift }
 
 test "the advice follows a thread until it closes, and then splits the loop" {
@@ -21,7 +21,8 @@ fn obey(shift: Shift, seed: Int, pace: Duration) -> Int {
   var station = Station(shift, seed, :shuffled(seed))
   while not station.is_over() {
     match for_station(station) {
-      :bump(mover, target, _) => station.nudge(mover, straight(:person(target)))
+      :bump(mover, target, _) =>
+        station.nudge(mover, aim.without_drawing(station, mover, :person(target)).route)
       :peek(who) => _ = station.peek(who)
       :wait => {}
     }

@@ -1,8 +1,8 @@
 // The shift that plays by itself on the first screen.
 import ./advice
+import ./aim
 import ./loops
 import ./station { Station, peek_recovery }
-import ./walker { Route }
 
 // With this seed, the first screen has three loops that are well spread out.
 const seed = 1377
@@ -21,7 +21,8 @@ expect loops.mix_ups(opening().threads()).size == 3
 
 pub fn take_turn(edit station: Station) {
   match advice.for_station(station) {
-    :bump(mover, target, _) => station.nudge(mover, Route { end: :person(target) })
+    :bump(mover, target, _) =>
+      station.nudge(mover, aim.without_drawing(station, mover, :person(target)).route)
     :peek(who) => _ = station.peek(who)
     :wait => return
   }

@@ -337,7 +337,8 @@ test "a traveler runs just when their whistle has blown, and leaves sooner only 
   seed = each(0..3)
   var station = Station(:evening, seed, :shuffled(seed)), left_early = Set<Int>()
   while not station.is_over() {
-    if station.clock.ms() % 1000 == 0 { demo.take_turn(edit station) }
+    // Left to it, the porter can sort out everyone, and then nobody would run.
+    if station.clock.ms() % 1000 == 0 and station.clock < 55s { demo.take_turn(edit station) }
     _ = station.advance(20ms)
     for who, walker in station.crowd.walkers {
       has_heard_whistle = station.timetable.door(walker.platform) == :closed
