@@ -1,7 +1,9 @@
-// Peeking and nudging. A traveler can be dragged, or tapped and then sent with a second tap.
+// Peeking and nudging. A traveler's route can be drawn, or they can be tapped and then sent with a
+// second tap.
 import ./game
 import ./rules/aim { Aim }
 import ./rules/hall
+import ./rules/sketch { Sketch }
 import ./rules/vector { Vector }
 import ./rules/walker { Target }
 
@@ -16,14 +18,20 @@ var press: Press? = none
 var pointer: Vector? = none
 var picked: Int? = none
 
+// The line that's being dragged from whoever is picked.
+var drawing: Sketch? = none
+
 // The traveler who's being aimed, so long as they can still be nudged.
 pub live aiming: Int? = if @picked is some(who) and game.can_nudge(who) { who } else { none }
 
 pub live target: Target? = @pointer.map(point => aim.target_at(game.station, point))
 
-// The route that the pointer is offering.
-pub live offer: Aim? = if @aiming is some(who) and @target is some(end) {
-  aim.without_drawing(game.station, who, end)
+// The route that the pointer is offering. On the traveler who's being aimed, it offers to cancel.
+pub live offer: Aim? = if @aiming is some(who) and @target is some(end) and end != :person(who) {
+  match @drawing {
+    some(line) => aim.as_drawn(game.station, who, line, end)
+    none => aim.without_drawing(game.station, who, end)
+  }
 } else {
   none
 }
@@ -38,10 +46,13 @@ task drop_lost_traveler {
 pub fn cancel() {
   @press = none
   @picked = none
+  @drawing = none
 }
 
 // The event gives pixels on the screen, and the picture may be drawn at any size.
-fn point_of(event: PointerEvent) -> Vector { pixel_of(event) * (hall.width / event.width) }
+fn scale_of(event: PointerEvent) -> F64 { hall.width / event.width }
+
+fn point_of(event: PointerEvent) -> Vector { pixel_of(event) * scale_of(event) }
 
 fn pixel_of(event: PointerEvent) -> Vector { Vector { x: event.x, y: event.y } }
 
@@ -61,7 +72,15 @@ pub fn pointer_move(event: PointerEvent) {
       and held.start.distance_to(pixel_of(event)) > drag_pixels {
     @press = Press { ..held, is_drag: true }
     @picked = who
+    @drawing = Sketch(held.start * scale_of(event))
   }
+
+  draw_to(point_of(event))
+}
+
+fn draw_to(point: Vector) {
+  who = @aiming else return
+  if edit @drawing is some(line) { line.extend(point, aim.scene_around(game.station, who)) }
 }
 
 pub fn pointer_up(event: PointerEvent) {
@@ -71,11 +90,17 @@ pub fn pointer_up(event: PointerEvent) {
   if not held.is_drag and held.who is some(who) {
     tap(who)
   } else {
-    send(aim.target_at(game.station, point_of(event)))
+    @pointer = point_of(event)
+    draw_to(point_of(event))
+    if @aiming is some(who) and @offer is some(offer) { game.nudge(who, offer.route) }
+    cancel()
   }
 }
 
-pub fn forget_pointer() { @pointer = none }
+// A key that holds a door or asks for a hint doesn't interrupt a drawing.
+pub fn forget_pointer() {
+  if @drawing is none { @pointer = none }
+}
 
 pub fn tap(who: Int) {
   if @aiming is not none {
@@ -87,7 +112,10 @@ pub fn tap(who: Int) {
   }
 }
 
-pub fn pick(who: Int) { @picked = who }
+pub fn pick(who: Int) {
+  if @picked != who { @drawing = none }
+  @picked = who
+}
 
 pub fn step_aside(direction: Vector) {
   who = @aiming else return

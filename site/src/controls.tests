@@ -143,7 +143,7 @@ fn compare_forecasts(tab: BrowserTab) -> Set<Text> {
     told = tab.texts(css(".prospects .bubble"))
     for name in everyone {
       point_to(tab, name)
-      words = tab.texts(css(".outlook"))[0].words().list()
+      words = tab.texts(css(".outlook")).join("").words().list().map(word => "{word}")
       word = words.first() else continue
       kinds.add(word)
       if word != "Anyone's" {
@@ -233,4 +233,69 @@ test "with no way round, the hint and the forecast say so, and the walker goes s
   expect tab.texts(css(".outlook")) == ["No way round. {guard} is in the way"]
   playing.tap(tab, owner)
   expect line_in(tab, ".order") == [place(tab, mover), "45.0 580.0"]
+}
+
+// Draws with the mouse or a finger from a traveler's middle through these points, and holds on.
+fn draw(tab: BrowserTab, name: Str, points: [(F64, F64)], by_finger: Bool = false) {
+  (x, y) = feet(tab, name)
+  if by_finger {
+    tab.finger_down(css(".concourse"), x, y - 25.0)
+    for (to_x, to_y) in points { tab.finger_move(css(".concourse"), to_x, to_y) }
+  } else {
+    point_to(tab, name)
+    tab.pointer_down()
+    for (to_x, to_y) in points { tab.point_at(css(".concourse"), to_x, to_y) }
+  }
+}
+
+test "a straight drag is warned of the one in the middle, and bumps them" with Luck = row_of_three {
+  tab = begin(:dawn)
+  (mover, middle, owner) = read_the_row(tab)
+  draw(tab, mover, [(90.0, 430.0)])
+  expect tab.texts(css(".outlook")) == ["{middle} is in the way"]
+  tab.pointer_up()
+  while orders(tab) > 0 { wait(200ms) }
+  expect tab.has_text(css(".news"), "{mover} bumped into {middle}.")
+  expect tag(tab, owner) == middle.first_bytes(1)
+}
+
+test "an arc that's drawn by mouse or finger shows on the floor, and is walked"
+    with Luck = row_of_three {
+  set_time_limit(120s)
+  tab = begin(:dawn)
+  (mover, middle, owner) = read_the_row(tab)
+  by_finger = each(false, true)
+  draw(tab, mover, [(600.0, 200.0), (300.0, 200.0), (90.0, 430.0)], by_finger: by_finger)
+  line = line_in(tab, ".aim")
+  expect line.size == 4 and [line[0], line[3]] == [place(tab, mover), place(tab, owner)]
+  expect tab.texts(css(".outlook")) == ["Splits a loop"]
+
+  if by_finger { tab.finger_up() } else { tab.pointer_up() }
+  expect line_in(tab, ".order") == line
+  wait(2s)
+  expect line_in(tab, ".order") == [place(tab, mover), line[2], place(tab, owner)]
+  while orders(tab) > 0 { wait(200ms) }
+  expect [tag(tab, owner), tag(tab, middle)] == ["✓", mover.first_bytes(1)]
+}
+
+test "a drag that comes halfway back is walked halfway" with Luck = row_of_three {
+  tab = begin(:dawn)
+  mover = names(tab)[0]
+  draw(tab, mover, [(548.0, 293.0), (698.0, 293.0)])
+  tab.pointer_up()
+  expect line_in(tab, ".order").size == 2
+  wait(1.2s)
+  expect orders(tab) == 0 and (feet(tab, mover).0 - 698.0).abs() < 1.0
+}
+
+test "a key doesn't disturb a drawing, unless it picks someone else" with Luck = row_of_three {
+  tab = begin(:dawn)
+  [mover, _, other] = names(tab) else panic("three start")
+  draw(tab, mover, [(800.0, 180.0), (600.0, 180.0)])
+  line = line_in(tab, ".aim")
+  tab.press("?")
+  expect line.size == 3 and line_in(tab, ".aim") == line
+  playing.pick(tab, other)
+  tab.pointer_up()
+  expect line_in(tab, ".order") == [place(tab, other), line[2]]
 }

@@ -2,6 +2,7 @@
 import ./hall
 import ./loops { Effect }
 import ./scene { Bystander, Scene }
+import ./sketch { Sketch }
 import ./station { Station }
 import ./steam { Vent }
 import ./vector { Vector }
@@ -24,24 +25,33 @@ pub fn target_at(station: Station, point: Vector) -> Target {
   :person(who)
 }
 
-fn scene_around(station: Station, who: Int) -> Scene {
+pub fn scene_around(station: Station, who: Int) -> Scene {
   others = station.in_sight().filter(other => other != who)
   bystanders = others.map(other => Bystander { who: other, feet: station.seen_at(other) })
   Scene { bystanders, vents: station.vents() }
 }
 
+fn end_of(station: Station, target: Target) -> Vector {
+  hall.nearest_on_floor(match target {
+    :spot(spot) => spot
+    :person(who) => station.seen_at(who)
+  })
+}
+
 // The points that a route passes through, from where its walker now stands.
 pub fn line_of(station: Station, who: Int, route: Route) -> List<Vector> {
-  end = match route.end {
-    :spot(spot) => spot
-    :person(other) => station.seen_at(other)
-  }
-
-  [station.seen_at(who)] + (route.bends + [end]).map(stop => hall.nearest_on_floor(stop))
+  bends = route.bends.map(bend => hall.nearest_on_floor(bend))
+  [station.seen_at(who)] + bends + [end_of(station, route.end)]
 }
 
 // A route that's on offer. With `has_no_way`, it's straight because no way round was found.
 pub data Aim { route: Route, has_no_way: Bool = false }
+
+pub fn as_drawn(station: Station, who: Int, sketch: Sketch, end: Target) -> Aim {
+  target = if end is :person(other) { some(other) } else { none }
+  (feet, scene) = (station.seen_at(who), scene_around(station, who))
+  Aim { route: Route { bends: sketch.bends(feet, end_of(station, end), target, scene), end } }
+}
 
 // The route for a nudge that isn't drawn.
 pub fn without_drawing(station: Station, who: Int, end: Target) -> Aim {

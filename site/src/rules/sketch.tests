@@ -1,0 +1,164 @@
+import math { pi }
+import random
+import ./aim { first_bumped, forecast, line_of, row, scattered }
+import ./routes { point, straight, via }
+import ./station { Station, bumps, staged }
+import ./walker { Route, Target }
+
+fn trace_out(station: Station, hand: [Vector]) -> Sketch {
+  var line = Sketch(hand[0])
+  for at in hand[1..] { line.extend(at, aim.scene_around(station, 0)) }
+  line
+}
+
+// The route that Ada gets if the pointer passes through these points and is let go at the last.
+fn drawn(station: Station, hand: [Vector]) -> Route {
+  end = aim.target_at(station, hand[hand.size - 1])
+  aim.as_drawn(station, 0, trace_out(station, hand), end).route
+}
+
+// A hand's way from corner to corner, in moves no longer than `stride`.
+fn strokes(corners: [(F64, F64)], stride: F64) -> List<Vector> {
+  var hand: List<Vector> = [point(corners[0].0, corners[0].1)]
+  for (x, y) in corners[1..] {
+    (from, to) = (hand[hand.size - 1], point(x, y))
+    count = (from.distance_to(to) / stride).ceil().to_int_clamped(1, 10_000)
+    for i in 1..=count { hand.push(from + (to - from) * F64(i) / F64(count)) }
+  }
+
+  hand
+}
+
+fn shaken(hand: [Vector], by: F64, edit rng: random.Rng) -> List<Vector> {
+  hand.map(at => at + point(rng.float() - 0.5, rng.float() - 0.5) * 2.0 * by)
+}
+
+fn length_of(line: [Vector]) -> F64 {
+  List.filled_by(line.size - 1, i => line[i].distance_to(line[i + 1])).sum()
+}
+
+test "a straight drag meets the one in the middle, and an arc passes them" {
+  var station = staged(row)
+  direct = drawn(station, strokes([(280.0, 238.0), (680.0, 238.0)], each(3.0, 400.0)))
+  expect direct == straight(:person(2)) and forecast(station, 0, direct).meeting == :blocked(1)
+  var blocked = copy station
+  blocked.nudge(0, direct)
+  expect bumps(blocked.advance(3s)) == [:bump(0, 1, :joins, [])]
+  expect blocked.threads()[..3] == [3, 2, 0]
+
+  side = each(-100.0, 100.0)
+  arc = List.filled_by(
+    41,
+    i => point(280.0 + 10.0 * F64(i), 260.0 + side * (pi * F64(i) / 40.0).sin()),
+  )
+  route = drawn(station, arc)
+  expect forecast(station, 0, route).meeting == :bump(2, :splits)
+  station.nudge(0, route)
+  expect bumps(station.advance(3s)) == [:bump(0, 2, :splits, [0, 2])]
+  expect station.threads()[..3] == [0, 3, 2]
+}
+
+test "dragging back rubs the line out, at any speed, a little to one side or through someone" {
+  station = staged([(200.0, 260.0), (each(440.0, 800.0), 260.0)])
+  (stride, aside) = (each(1.0, 7.0, 40.0, 300.0), each(0.0, 15.0))
+  hand = strokes(
+    [(200.0, 260.0), (500.0, 260.0), (500.0, 260.0 + aside), (350.0, 260.0 + aside)],
+    stride,
+  )
+  expect drawn(station, hand) == straight(:spot(point(350.0, 260.0 + aside)))
+}
+
+test "rubbing out goes back round a corner, and drawing can start again from there" {
+  station = staged([(200.0, 260.0)])
+  out: List<(F64, F64)> = [(200.0, 260.0), (500.0, 260.0), (500.0, 500.0)]
+  hand = strokes(out + [(500.0, 260.0), (350.0, 260.0), (350.0, 450.0)], each(2.0, 25.0, 300.0))
+  expect drawn(station, hand) is Route { bends: [corner], .. }
+    and corner.distance_to(point(350.0, 260.0)) < 15.0
+}
+
+test "a line that crosses itself, or turns back beside itself, isn't rubbed out" {
+  station = staged([(200.0, 260.0)])
+  turns: List<(F64, F64)> = if each(true, false) {
+    [(500.0, 360.0), (400.0, 360.0), (400.0, 160.0)]
+  } else {
+    [(500.0, 300.0), (300.0, 300.0)]
+  }
+
+  hand = strokes([(200.0, 260.0), (500.0, 260.0)] + turns, each(2.0, 25.0))
+  expect length_of(line_of(station, 0, drawn(station, hand))) > 0.93 * length_of(hand)
+}
+
+test "a shaky hand draws a straight line" (seed: u16) {
+  var rng = random.new(seed)
+  hand = strokes([(200.0, 260.0), (600.0, 330.0)], 2.0 + 20.0 * rng.float())
+  expect drawn(staged([(200.0, 280.0)]), shaken(hand, 4.0, edit rng)).bends.is_empty()
+}
+
+test "a swerve that's no larger than a wobble is kept if it misses someone, or the steam" {
+  swerve = strokes([(100.0, 319.0), (270.0, 311.0), (450.0, 319.0)], 5.0)
+  expect drawn(staged([(100.0, 319.0)]), swerve).bends.is_empty()
+  for station in [staged([(100.0, 319.0), (270.0, 355.0)]), staged([(100.0, 319.0)], clock: 3s)] {
+    expect forecast(station, 0, drawn(station, swerve))
+      == aim.Forecast { meeting: :clear, steam: none }
+  }
+}
+
+test "however closely a clear line brushes past people, its route hits none of them" (seed: u16) {
+  var rng = random.new(seed)
+  corners = scattered(edit rng, 4, 1).map(((x, y)) => (x, y - 150.0))
+  hand = shaken(strokes(corners, 3.0 + 30.0 * rng.float()), 8.0 * rng.float(), edit rng)
+
+  // Bystanders stand as near to the line as they can. Bruno may be at its end.
+  var spots: List<(F64, F64)> = [(hand[0].x, hand[0].y)]
+  last = hand[hand.size - 1]
+  if rng.chance(0.5) and last.distance_to(hand[0]) > 80.0 { spots.push((last.x, last.y + 22.0)) }
+  has_target = spots.size == 2
+  for _ in 0..60 {
+    angle = rng.float() * 2.0 * pi
+    feet = hand[rng.below(hand.size)] + point(angle.cos(), angle.sin()) * 41.0
+    gaps = List.filled_by(
+      hand.size - 1,
+      i => feet.distance_to(feet.nearest_between(hand[i], hand[i + 1])),
+    )
+    if gaps.all(gap => gap > 40.0) and spots.all(((x, y)) => feet.distance_to(point(x, y)) > 40.0) {
+      spots.push((feet.x, feet.y))
+    }
+  }
+
+  station = staged(spots)
+  end: Target = if has_target { :person(1) } else { :spot(last) }
+  route = aim.as_drawn(station, 0, trace_out(station, hand), end).route
+  expect first_bumped(station, route, 20ms) == if has_target { some(1) } else { none }
+}
+
+test "a route starts from where the traveler now stands, and doesn't go back for the line" {
+  hand = strokes([(200.0, 240.0), (280.0, 240.0), (380.0, 340.0), (380.0, 500.0)], 100.0)
+  line = trace_out(staged([(200.0, 260.0)]), hand)
+  end = Target.spot(point(380.0, 500.0))
+  expect aim.as_drawn(staged([(320.0, 290.0)]), 0, line, end).route == via([(380.0, 340.0)], end)
+  expect aim.as_drawn(staged([(100.0, 260.0)]), 0, line, end).route
+    == via([(280.0, 240.0), (380.0, 340.0)], end)
+}
+
+test "whatever strays off the floor is pulled onto it" {
+  station = staged([(200.0, 260.0)])
+  hand = strokes([(200.0, 260.0), (200.0, -50.0), (1200.0, -50.0), (1200.0, 900.0)], 2000.0)
+  expect drawn(station, hand) == via([(200.0, 150.0), (915.0, 150.0)], :spot(point(915.0, 580.0)))
+}
+
+test "a minute of scribbling keeps few points, and the forecast still holds" {
+  set_time_limit(120s)
+  station = staged(row + [(480.0, 480.0)])
+  hand = List.filled_by(3600, i => {
+    point(
+      480.0 + 440.0 * (F64(i) * 0.07 - 0.47).sin(),
+      360.0 + 230.0 * (F64(i) * 0.113 - 0.45).sin(),
+    )
+  })
+
+  line = trace_out(station, hand)
+  expect line.points.size <= 200 and line.points.last() == hall.nearest_on_floor(hand[3599])
+  route = drawn(station, hand)
+  expect forecast(station, 0, route).meeting is :blocked(named) | :bump(named, _)
+    and first_bumped(station, route, 20ms) == named
+}
