@@ -72,7 +72,7 @@ pub fn Crowd.advance(edit self, elapsed: Duration, vents: [Vent]) -> List<Collis
 
     if not @walkers[who].is_here() { continue }
     if @walkers[who].is_apologizing() {
-      @step_back(who, elapsed)
+      @step_back(who, elapsed, vents)
     } else if @walkers[who].plan is :rest(time_left) {
       @rest(who, time_left - elapsed)
     } else if @walk(who, elapsed, vents) is some(other) {
@@ -87,7 +87,8 @@ fn Crowd.goal(self, who: Int, vents: [Vent]) -> Vector {
   match @walkers[who].plan {
     :enter(spot) | :stroll(spot) | :drift(spot) | :make_way(spot) => spot
     :nudged(route) => @next_stop(who, route, vents)
-    :board | :run => hall.door(@walkers[who].platform)
+    :board => steam.detour(@walkers[who].position, hall.door(@walkers[who].platform), vents)
+    :run => hall.door(@walkers[who].platform)
     :rest(_) | :gone => @walkers[who].position
   }
 }
@@ -104,13 +105,19 @@ fn Crowd.next_stop(self, who: Int, route: Route, vents: [Vent]) -> Vector {
   cloud?.center else hall.nearest_on_floor(there)
 }
 
-fn Crowd.step_back(edit self, who: Int, elapsed: Duration) {
+fn Crowd.step_back(edit self, who: Int, elapsed: Duration, vents: [Vent]) {
   walker = @walkers[who]
   slowing = walker.apology_left.float_seconds() / apology_time.float_seconds()
   next =
     step_from(walker.position, walker.recoil * (recoil_speed * slowing * elapsed.float_seconds()))
-  if @approached(who, next, personal_space).is_empty() { @walkers[who].position = next }
+  if @has_room(who, next, vents) { @walkers[who].position = next }
   @walkers[who].apology_left -= elapsed
+}
+
+// Whether a careful step would crowd nobody, nor take someone's own bag into the steam.
+fn Crowd.has_room(self, who: Int, next: Vector, vents: [Vent]) -> Bool {
+  enters_steam = steam.is_in_steam(next, vents) and not steam.is_in_steam(@walkers[who].position, vents)
+  not (enters_steam and @walkers[who].is_boarding()) and @approached(who, next, personal_space).is_empty()
 }
 
 fn Crowd.rest(edit self, who: Int, time_left: Duration) {
@@ -148,7 +155,7 @@ fn Crowd.walk(edit self, who: Int, elapsed: Duration, vents: [Vent]) -> Int? {
   // A route is walked to its very end and no farther, since that's what its forecast covers.
   is_last_step = plan is :nudged(_) and here.distance_to(goal) <= stride
   next = if is_last_step { goal } else { step_from(here, heading * stride) }
-  is_blocked = plan.is_careful and not @approached(who, next, personal_space).is_empty()
+  is_blocked = plan.is_careful and not @has_room(who, next, vents)
 
   // Those who board would wait for each other forever, so one who gets no nearer steps aside.
   if plan is :board and (is_blocked or next.distance_to(goal) >= here.distance_to(goal)) {

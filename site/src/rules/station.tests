@@ -269,6 +269,68 @@ test "however they're huddled, those who have their own bags all board without a
   }
 }
 
+// As `staged`, but Ada and Cleo have swapped, so they set off for their trains.
+fn reunited(spots: [(F64, F64)], clock: Duration) -> Station {
+  var station = staged(spots, clock: clock)
+  station.luggage.bump(0, 2)
+  station
+}
+
+// Runs the clock until Ada has boarded, and expects "Reunited" never to go down.
+fn see_ada_off(edit station: Station, frame: Duration) {
+  (count, start) = (station.sorted_count(), station.clock)
+  while station.walker(0).is_here() {
+    was_in_steam = steam.is_in_steam(station.walker(0).position, station.vents())
+    expect bumps(station.advance(frame)).is_empty() and station.clock < start + 20s
+    expect station.is_sorted(0) and station.sorted_count() == count
+    expect was_in_steam or not steam.is_in_steam(station.walker(0).position, station.vents())
+  }
+}
+
+test "someone with their own bag goes round the steam to their train" {
+  // The vent is just between this spot and her door.
+  var station = reunited([(215.0, 569.0)], each(2s, 5.5s, 6s))
+  see_ada_off(edit station, each(2ms, 20ms))
+  expect station.clock < 12s
+}
+
+test "someone with their own bag walks out of the steam when it starts to hiss" {
+  var station = reunited([each((270.0, 410.0), (250.0, 470.0), (270.0, 504.0))], 2s)
+  _ = station.advance(1s)
+  expect station.walker(0).position.distance_to(Vector { x: 270.0, y: 410.0 }) >= 95.0
+  see_ada_off(edit station, 20ms)
+}
+
+test "nor do they step into it to get past people who stand about" (seed: u16) {
+  set_time_limit(120s)
+  var rng = random.new(seed), spots = List<(F64, F64)>()
+  for _ in 0..6 {
+    (x, y) = (130.0 + 280.0 * rng.float(), 300.0 + 280.0 * rng.float())
+    if spots.all(other => (other.0 - x).hypot(other.1 - y) >= 40.0) { spots.push((x, y)) }
+  }
+
+  var station = reunited(spots, 2s)
+  for who in 1..spots.size {
+    set_plan(edit station, who, :rest(1ms * rng.between(0, 8000)))
+  }
+
+  see_ada_off(edit station, 1ms * rng.between(8, 20))
+}
+
+test "an apology doesn't carry someone's own bag back into a cloud" {
+  var station = staged([(370.0, 410.0), (800.0, 200.0), (412.0, 410.0)], clock: 6s)
+  station.nudge(2, straight(:person(0)))
+  expect bumps(station.advance(20ms)) == [:bump(2, 0, :splits, [2, 0])]
+  see_ada_off(edit station, 20ms)
+}
+
+test "at their whistle, someone with their own bag runs straight through the steam" {
+  var station = reunited([(215.0, 569.0)], 6s)
+  station.timetable = Timetable([10ms; 4])
+  _ = station.advance(2.1s)
+  expect not station.walker(0).is_here() and station.threads()[0] is none
+}
+
 type Move = peek(u8) | nudge(u8, u8) | hold(Platform) | wait
 
 fn real_bags(station: Station) -> List<Int> {

@@ -4,6 +4,9 @@ import ./vector { Vector }
 
 pub const radius = 95.0
 
+// Those who go round the steam pass this far from its vent.
+const berth = radius + 20.0
+
 const cycle = 20s
 
 pub type Pressure = quiet | hissing | billowing
@@ -38,4 +41,25 @@ pub fn Vent.threatens(self, point: Vector) -> Bool {
 
 pub fn cloud_at(shift: Shift, clock: Duration, point: Vector) -> Vent? {
   vents(shift, clock).first_where(vent => vent.hides(point))
+}
+
+pub fn is_in_steam(point: Vector, vents: [Vent]) -> Bool { vents.any(vent => vent.threatens(point)) }
+
+// Where to head for now, so as to leave any steam by the shortest way and then go round it.
+pub fn detour(here: Vector, goal: Vector, vents: [Vent]) -> Vector {
+  for vent in vents {
+    if vent.pressure == :quiet { continue }
+    outward = (if here == vent.center { goal - here } else { here - vent.center }).unit()
+    if vent.threatens(here) { return here + outward * berth }
+
+    nearest = vent.center.nearest_between(here, goal)
+    if nearest == here or nearest.distance_to(vent.center) >= berth { continue }
+
+    // This is the tangent on the goal's side.
+    aside = outward.turned() * (if outward.turned().dot(goal - here) >= 0.0 { 1.0 } else { -1.0 })
+    sine = min(berth / here.distance_to(vent.center), 1.0)
+    return here + (aside * sine - outward * (1.0 - sine * sine).sqrt()) * berth
+  }
+
+  goal
 }

@@ -36,6 +36,7 @@ pub data Walker {
 
 pub fn Walker.is_here(self) -> Bool { @plan is not :gone }
 pub fn Walker.is_leaving(self) -> Bool { @plan is :run | :gone }
+pub fn Walker.is_boarding(self) -> Bool { @plan is :board | :make_way(_) }
 pub fn Walker.is_apologizing(self) -> Bool { @apology_left > 0s }
 pub fn Walker.is_walking(self) -> Bool { @plan.speed > 0.0 and not @is_apologizing() }
 
