@@ -128,9 +128,17 @@ test "a player with only a keyboard is shown what a bump would do" {
   tab = begin(:dawn)
   for name in names(tab) { playing.tap(tab, name) }
   playing.tap(tab, names(tab)[0])
-  expect tab.texts(css(".prospects .bubble")) == ["Splits", "Splits"]
+  expect tab.count(css(".prospects .mark")) == 2 and tab.count(css(".prospects .splits")) == 2
   tab.press("escape")
-  expect tab.count(css(".prospects .bubble")) == 0
+  expect tab.count(css(".prospects .mark")) == 0
+}
+
+// The kind of mark that's over a traveler, any letter on it, and what a screen reader says of it.
+fn mark_over(tab: BrowserTab, name: Str) -> Text? {
+  over = "[data-over={name}]"
+  kind = try ["splits", "joins", "blocked"].first_where(it => tab.count(css("{over} .{it}")) == 1)
+  letter = if kind == "blocked" { " {tab.texts(css("{over} text"))[0]}" } else { "" }
+  "{kind}{letter} / {tab.name_of(css(over))}"
 }
 
 // Expects the keyboard's forecasts to match the pointer's, and returns the first word of each.
@@ -138,20 +146,22 @@ fn compare_forecasts(tab: BrowserTab) -> Set<Text> {
   everyone = names(tab)
   var kinds = Set<Text>()
   for mover in everyone {
-    var found = List<Text>()
     playing.pick(tab, mover)
-    told = tab.texts(css(".prospects .bubble"))
-    for name in everyone {
+    told = everyone.map(name => mark_over(tab, name))
+    for i, name in everyone {
       point_to(tab, name)
-      words = tab.texts(css(".outlook")).join("").words().list().map(word => "{word}")
-      word = words.first() else continue
-      kinds.add(word)
-      if word != "Anyone's" {
-        found.push(if word == "No" { "Behind {words[3]}" } else { word })
+      outlook = tab.texts(css(".outlook")).join("")
+      words = outlook.words().list().map(word => "{word}")
+      if words.first() is some(word) { kinds.add(word) }
+      expect told[i] == match words.first() else "" {
+        "Splits" => some("splits / {name}: {outlook}")
+        "Joins" => some("joins / {name}: {outlook}")
+        "No" => some("blocked {words[3].first_bytes(1)} / {name}: {outlook}")
+        else => none
       }
     }
 
-    expect told == found and tab.count(css(".prospects .bubble")) == 0
+    expect tab.count(css(".prospects .mark")) == 0
   }
 
   kinds
@@ -164,18 +174,19 @@ test "whatever the pointer finds out about a bump, the keyboard is told too" {
   expect compare_forecasts(tab) == Set.of(["Splits", "Joins", "Anyone's"])
 }
 
-test "those forecasts stay out of a finger's way" {
+test "a finger that picks someone is shown the marks before its second tap" {
   tab = open_blank_tab()
   tab.add_touch_screen()
   tab.visit("/")
   tab.click(css("[data-shift=dawn]"))
-  (x, y) = feet(tab, names(tab)[0])
-  for _ in 0..2 {
+  [a, b, c] = names(tab) else panic("three start")
+  for name in [a, b, c, a] {
+    (x, y) = feet(tab, name)
     tab.finger_down(css(".concourse"), x, y)
     tab.finger_up()
   }
 
-  expect is_aiming(tab) and not tab.is_visible(css(".prospects .bubble"))
+  expect is_aiming(tab) and tab.bounding_boxes(css(".prospects .splits")).size == 2
 }
 
 test "an aim through hissing steam is warned of it" {

@@ -59,8 +59,8 @@ fn look_at(tab: BrowserTab) -> List<Text?> {
     seen.push(tab.attribute(css(traveler), "transform"))
     seen.push(tab.attribute(css(traveler), "class"))
     seen.push(tab.attribute(css("{traveler} .mouth"), "d"))
-    seen.push(tab.attribute(css("{traveler} .tag"), "class"))
-    seen.push(tab.attribute(css("{traveler} .tag path"), "fill"))
+    seen.push(tab.attribute(css("[data-carrier={name}] .tag"), "class"))
+    seen.push(tab.attribute(css("[data-carrier={name}] .tag path"), "fill"))
     if tab.count(css("[data-holder={name}]")) == 1 {
       seen.push(tab.attribute(css("[data-holder={name}]"), "stroke"))
       seen.push(tab.attribute(css("[data-holder={name}] .yarn"), "d"))

@@ -26,7 +26,7 @@ pub fn names(tab: BrowserTab) -> List<Text> { tab.texts(css(".name-plate text:la
 
 pub fn tap(tab: BrowserTab, name: Str) { tab.press(name.first_bytes(1).lower_ascii()) }
 
-pub fn tag(tab: BrowserTab, name: Str) -> Text { tab.texts(css("[data-name={name}] .tag"))[0] }
+pub fn tag(tab: BrowserTab, name: Str) -> Text { tab.texts(css("[data-carrier={name}] .tag"))[0] }
 
 // Where a traveler stands, as in "120.0 300.5".
 pub fn place(tab: BrowserTab, name: Str) -> Text {

@@ -1,10 +1,12 @@
-// The whole picture, from the back wall forward.
+// The whole picture, from the back wall forward. A tag that has been read goes over the name
+// plates, and a forecast goes over everything.
 import ../commentary
 import ../controls
 import ../game
 import ../rules/hall
 import ../rules/tangle
 import ../rules/timetable { last_call }
+import ../rules/vector { Vector }
 import ./bubble { Bubble }
 import ./figure { Figure }
 import ./guides
@@ -34,14 +36,20 @@ pub view Concourse() {
     <Threads/>
     <guides.Paths/>
     <scenery.Steam/>
-    for who in @back_to_front { <Traveler who={who}/> }
-    <guides.Prospects/>
+    for who in @back_to_front {
+      <Traveler who={who}/>
+      if game.station.threads()[who] is none { <Tag who={who}/> }
+    }
     for who in game.station.in_sight() { <NamePlate who={who}/> }
+    for who in @back_to_front {
+      if game.station.threads()[who] is not none { <Tag who={who}/> }
+    }
     <g class="remarks" aria-hidden="true">
       for remark in commentary.current_remarks {
         <Bubble feet={game.station.seen_at(remark.who)} text={remark.text} tone={remark.tone}/>
       }
     </g>
+    <guides.Prospects/>
     <guides.Outlook/>
   </svg>
 }
@@ -66,24 +74,27 @@ view Traveler(who: Int) {
       />
       <figure.Suitcase/>
     </g>
-    <g transform="translate({if @walker.faces_left { 30 } else { -30 }} -24)"><Tag who={who}/></g>
   </g>
 }
 
 // The tag on a traveler's bag has its owner's initial, once that's known.
 view Tag(who: Int) {
+  live walker = game.station.walker(who)
+  live offset = Vector { x: if @walker.faces_left { 30.0 } else { -30.0 }, y: -24.0 }
   live owner = game.station.threads()[who]
   live color = game.threads.first_where(thread => thread.holder == who)?.color else tangle.twine
 
-  <g class="tag" class.unread={@owner is none} class.own={@owner == who}>
-    <path fill={@color} d="M -9 10 V -7 L -4 -12 H 4 L 9 -7 V 10 z"/>
-    <text y="5">
-      match @owner {
-        none => "?"
-        some(owner) if owner == who => "✓"
-        some(owner) => "{game.station.name(owner).first_bytes(1)}"
-      }
-    </text>
+  <g data-carrier={game.station.name(who)} transform={svg.translate(@walker.position + @offset)}>
+    <g class="tag" class.unread={@owner is none} class.own={@owner == who}>
+      <path fill={@color} d="M -9 10 V -7 L -4 -12 H 4 L 9 -7 V 10 z"/>
+      <text y="5">
+        match @owner {
+          none => "?"
+          some(owner) if owner == who => "✓"
+          some(owner) => "{game.station.name(owner).first_bytes(1)}"
+        }
+      </text>
+    </g>
   </g>
 }
 

@@ -8,10 +8,5 @@ ellipse { stroke-width: 2.5 }
 .hint path { animation: march 0.5s linear infinite }
 .hint ellipse { fill: #ffd75eaa; animation: pulse 0.6s ease-in-out infinite alternate }
 
-/* On a phone these would cover the travelers, and a drag gives the same forecast. */
-@media (hover: none) {
-  .prospects { visibility: hidden }
-}
-
 @keyframes march { to { stroke-dashoffset: -14 } }
 @keyframes pulse { to { scale: 1.25 } }

@@ -5,6 +5,7 @@ import ../rules/aim { Aim, Forecast }
 import ../rules/vector { Vector }
 import ../rules/walker { Route }
 import ./bubble { Bubble, Tone }
+import ./mark { Mark, Sign }
 import ./svg
 
 pub view Paths() {
@@ -84,27 +85,39 @@ fn tone(forecast: Forecast) -> Tone {
   }
 }
 
-// With no pointer to try one traveler after another, each has their forecast in a word or two.
+// With no pointer to try one traveler after another, each has their forecast as a mark.
 pub view Prospects() {
   if controls.aiming is some(who) and controls.target is none {
     <g class="prospects">
       for other in game.station.in_sight() {
-        offer = aim.without_drawing(game.station, who, :person(other))
-        match aim.forecast(game.station, who, offer.route).meeting {
-          :blocked(first) => <Bubble
-            feet={game.station.seen_at(other)}
-            text="Behind {game.station.name(first)}"
-            tone={:plain}
-          />
-          :bump(_, :splits) => <Bubble
-            feet={game.station.seen_at(other)}
-            text="Splits"
-            tone={:good}
-          />
-          :bump(_, :joins) => <Bubble feet={game.station.seen_at(other)} text="Joins" tone={:bad}/>
-          :bump(_, :unsure) | :clear => {}
-        }
+        if other != who { <Prospect who={who} other={other}/> }
       }
     </g>
+  }
+}
+
+view Prospect(who: Int, other: Int) {
+  live offer = aim.without_drawing(game.station, who, :person(other))
+  live forecast = aim.forecast(game.station, who, @offer.route)
+  live sign = sign_for(@forecast)
+
+  if @sign != :unsure or @forecast.steam is not none {
+    <g
+      data-over={game.station.name(other)}
+      role="img"
+      aria-label="{game.station.name(other)}: {wording(@offer, @forecast)}"
+      transform="{svg.translate(game.station.seen_at(other))} translate(0 -82)"
+    >
+      <Mark sign={@sign} is_steamy={@forecast.steam is not none}/>
+    </g>
+  }
+}
+
+fn sign_for(forecast: Forecast) -> Sign {
+  match forecast.meeting {
+    :blocked(first) => :blocked(game.station.name(first))
+    :bump(_, :splits) => :splits
+    :bump(_, :joins) => :joins
+    :bump(_, :unsure) | :clear => :unsure
   }
 }

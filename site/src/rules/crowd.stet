@@ -116,8 +116,10 @@ fn Crowd.step_back(edit self, who: Int, elapsed: Duration, vents: [Vent]) {
 
 // Whether a careful step would crowd nobody, nor take someone's own bag into the steam.
 fn Crowd.has_room(self, who: Int, next: Vector, vents: [Vent]) -> Bool {
-  enters_steam = steam.is_in_steam(next, vents) and not steam.is_in_steam(@walkers[who].position, vents)
-  not (enters_steam and @walkers[who].is_boarding()) and @approached(who, next, personal_space).is_empty()
+  enters_steam =
+    steam.is_in_steam(next, vents) and not steam.is_in_steam(@walkers[who].position, vents)
+  not (enters_steam and @walkers[who].is_boarding())
+    and @approached(who, next, personal_space).is_empty()
 }
 
 fn Crowd.rest(edit self, who: Int, time_left: Duration) {

@@ -43,7 +43,9 @@ pub fn cloud_at(shift: Shift, clock: Duration, point: Vector) -> Vent? {
   vents(shift, clock).first_where(vent => vent.hides(point))
 }
 
-pub fn is_in_steam(point: Vector, vents: [Vent]) -> Bool { vents.any(vent => vent.threatens(point)) }
+pub fn is_in_steam(point: Vector, vents: [Vent]) -> Bool {
+  vents.any(vent => vent.threatens(point))
+}
 
 // Where to head for now, so as to leave any steam by the shortest way and then go round it.
 pub fn detour(here: Vector, goal: Vector, vents: [Vent]) -> Vector {
