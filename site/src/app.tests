@@ -126,3 +126,9 @@ test "random clicks and keys break nothing" {
   set_time_limit(120s)
   begin(:evening).run_random_steps(40)
 }
+
+test "the tips teach drawing, and say what the marks mean" {
+  tab = begin(:dawn)
+  expect tab.has_text(css(".handbook"), "draw their route, and drag back to rub it out")
+  expect tab.count(css(".legend .mark")) == 4
+}

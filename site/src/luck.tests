@@ -49,7 +49,7 @@ SameCrowd is Luck {
 fn look_at(tab: BrowserTab) -> List<Text?> {
   var seen: List<Text?> = [tab.screen(), "{tab.count(css("main *"))} elements"]
   for (part, attribute) in [
-    (".hint g", "transform"), (".hint path", "d"), (".bubble", "data-tone"),
+    (".hint g", "transform"), (".hint .core", "d"), (".bubble", "data-tone"),
   ] {
     if tab.count(css(part)) == 1 { seen.push(tab.attribute(css(part), attribute)) }
   }

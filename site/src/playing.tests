@@ -56,7 +56,7 @@ pub fn send_to_spot(tab: BrowserTab, name: Str, x: F64, y: F64) {
 
 // The points of the one line that's drawn in this part of the picture.
 pub fn line_in(tab: BrowserTab, part: Str) -> List<Text> {
-  path = tab.attribute(css("{part} path:last-of-type"), "d") else panic("it has no line")
+  path = tab.attribute(css("{part} .core"), "d") else panic("it has no line")
   path.replace("M ", "").split_text(" L ").list().map(point => "{point}")
 }
 

@@ -30,7 +30,8 @@ fn prompt() -> Text {
   }
 
   match game.hint {
-    none => "Tap a traveler to peek at their tag. Drag one into another to swap their bags."
+    none =>
+      "Tap a traveler to peek at their tag. Draw a route from one to another to swap their bags."
     some(:wait) => "There's nothing to untangle just now."
     some(:peek(who)) => "Tap {game.station.name(who)} to peek at the tag, and follow the thread until it makes a loop."
     some(:bump(mover, target, urgent)) => {

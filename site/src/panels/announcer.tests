@@ -49,5 +49,5 @@ test "once a traveler's own bag has left, the hint has them hand over the one th
   expect not names(tab).has(b)
   expect tab.texts(css(".prompt"))
     == ["Drag {c} into {a} to split the known loop that departs first, from platform 2."]
-  expect tab.attribute(css(".hint path"), "d") == "M {place(tab, c)} L {place(tab, a)}"
+  expect tab.attribute(css(".hint .core"), "d") == "M {place(tab, c)} L {place(tab, a)}"
 }

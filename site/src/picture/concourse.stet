@@ -34,8 +34,8 @@ pub view Concourse() {
   >
     <scenery.Hall/>
     <Threads/>
-    <guides.Paths/>
     <scenery.Steam/>
+    <guides.Paths/>
     for who in @back_to_front {
       <Traveler who={who}/>
       if game.station.threads()[who] is none { <Tag who={who}/> }

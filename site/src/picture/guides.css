@@ -1,12 +1,22 @@
-.order, .aim { fill: none; stroke: var(--panel); stroke-linecap: round }
-.order { opacity: 0.45 }
-path { stroke-width: 7; stroke-dasharray: 0 14 }
+.order, .aim, .hint { fill: none; stroke-linecap: round; stroke-linejoin: round }
 ellipse { stroke-width: 2.5 }
-.aim ellipse { fill: #e9b94988 }
 
-.hint { fill: none; stroke: #b5820a; stroke-linecap: round }
-.hint path { animation: march 0.5s linear infinite }
-.hint ellipse { fill: #ffd75eaa; animation: pulse 0.6s ease-in-out infinite alternate }
+/* A thread is a colored cord, a route is a white lane with dark edges, and the hint is gold beads. */
+.order, .aim { stroke: var(--panel) }
+.order { opacity: 0.7 }
+.edge { stroke-width: calc(13px * var(--zoom, 1)) }
+.core { stroke: white; stroke-width: calc(8px * var(--zoom, 1)) }
+.aim ellipse { fill: #fff8 }
 
-@keyframes march { to { stroke-dashoffset: -14 } }
+.hint { stroke: #7a5500 }
+.hint path { stroke-dasharray: 0 calc(20px * var(--zoom, 1)); animation: march 0.7s linear infinite }
+.hint .edge { stroke-width: calc(11px * var(--zoom, 1)) }
+.hint .core { stroke: #ffc629 }
+.hint ellipse { fill: #ffd75eaa; stroke: #b5820a; animation: pulse 0.6s ease-in-out infinite alternate }
+
+@container (max-width: 600px) {
+  .order, .aim, .hint { --zoom: 1.5 }
+}
+
+@keyframes march { to { stroke-dashoffset: calc(-20px * var(--zoom, 1)) } }
 @keyframes pulse { to { scale: 1.25 } }

@@ -14,6 +14,14 @@ pub view Paths() {
       <g class="order"><Track who={who} route={route}/></g>
     }
   }
+  if controls.aiming is some(who) {
+    <g class="aim">
+      <Ring at={game.station.seen_at(who)}/>
+      if controls.offer is some(offer) {
+        <Track who={who} route={offer.route}/>
+      }
+    </g>
+  }
   <g class="hint">
     match game.hint {
       some(:bump(mover, _, _)) => {
@@ -24,20 +32,14 @@ pub view Paths() {
       else => {}
     }
   </g>
-  if controls.aiming is some(who) {
-    <g class="aim">
-      <Ring at={game.station.seen_at(who)}/>
-      if controls.offer is some(offer) {
-        <Track who={who} route={offer.route}/>
-      }
-    </g>
-  }
 }
 
 view Track(who: Int, route: Route) {
   live line = aim.line_of(game.station, who, route)
+  live path = svg.line(@line)
 
-  <path d={svg.line(@line)}/>
+  <path class="edge" d={@path}/>
+  <path class="core" d={@path}/>
   <Ring at={@line[@line.size - 1]}/>
 }
 
@@ -106,7 +108,7 @@ view Prospect(who: Int, other: Int) {
       data-over={game.station.name(other)}
       role="img"
       aria-label="{game.station.name(other)}: {wording(@offer, @forecast)}"
-      transform="{svg.translate(game.station.seen_at(other))} translate(0 -82)"
+      transform="{svg.translate(game.station.seen_at(other))} translate(0 -74)"
     >
       <Mark sign={@sign} is_steamy={@forecast.steam is not none}/>
     </g>

@@ -17,7 +17,7 @@ pub view Mark(sign: Sign, is_steamy: Bool = false) {
     match sign {
       :splits => <g class="splits">
         <path class="plate" d={if is_steamy { cloud } else { disc }}/>
-        <g transform="translate(-8 -8)"><Icon name={icons.scissors}/></g>
+        <g transform="translate(-8 -8)"><Icon name={icons.scissors} width="16" height="16"/></g>
       </g>
       :joins => <g class="joins">
         <path class="plate" d={if is_steamy { cloud } else { diamond }}/>
