@@ -18,9 +18,10 @@ pub fn Vector.unit(self) -> Vector {
 }
 
 pub fn Vector.nearest_between(self, from: Vector, to: Vector) -> Vector {
-  ahead = (to - from).unit()
+  ahead = to - from
   along = (self - from).dot(ahead)
-  if along >= from.distance_to(to) { to } else { from + ahead * max(along, 0.0) }
+  if along >= ahead.dot(ahead) { return to }
+  if along <= 0.0 { from } else { from + ahead * (along / ahead.dot(ahead)) }
 }
 
 pub fn Vector.limited_to(self, length: F64) -> Vector { @unit() * min(@length(), length) }
