@@ -26,6 +26,22 @@ pub fn target_at(station: Station, point: Vector) -> Target {
 }
 
 pub fn scene_around(station: Station, who: Int) -> Scene {
+  // It has everyone else who's in sight, where they really stand, and nobody who isn't.
+  claim every it in result.bystanders {
+    0 <= it.who < station.threads().size
+      and it.who != who
+      and station.is_in_sight(it.who)
+      and identical(it.feet, station.walker(it.who).position)
+  }
+
+  claim every other in 0..station.threads().size {
+    other == who
+      or not station.is_in_sight(other)
+      or (any it in result.bystanders { it.who == other })
+  }
+
+  claim identical(result.vents, station.vents())
+
   others = station.in_sight().filter(other => other != who)
   bystanders = others.map(other => Bystander { who: other, feet: station.seen_at(other) })
   Scene { bystanders, vents: station.vents() }
@@ -55,6 +71,10 @@ pub fn as_drawn(station: Station, who: Int, sketch: Sketch, end: Target) -> Aim 
 
 // The route for a nudge that isn't drawn.
 pub fn without_drawing(station: Station, who: Int, end: Target) -> Aim {
+  // It ends where it was sent, and is straight if that's a spot or no way was found.
+  claim identical(result.route.end, end)
+  claim if end is :spot(_) or result.has_no_way { result.route.bends.is_empty() }
+
   straight = Route { end }
   :person(other) = end else return Aim { route: straight }
   if other == who { return Aim { route: straight } }
@@ -78,6 +98,11 @@ pub fn forecast(station: Station, who: Int, route: Route) -> Forecast {
 
   claim if result.meeting is :bump(other, effect) {
     loops.is_sure_if_known(effect, station.threads(), who, other)
+  }
+
+  // It names nobody who's hidden.
+  claim if result.meeting is :blocked(other) | :bump(other, _) {
+    0 <= other < station.threads().size and station.is_in_sight(other)
   }
 
   found = scene_around(station, who).walk(line_of(station, who, route))

@@ -39,6 +39,24 @@ pub spec fn Crowd.both_apologize(self, collision: Collision) -> Bool {
     and @walkers[collision.other].is_apologizing()
 }
 
+pub spec fn Crowd.ends_routes(self, collision: Collision) -> Bool {
+  every who, walker in @walkers {
+    (who != collision.mover and who != collision.other) or walker.plan is not :nudged(_)
+  }
+}
+
+// Whether nobody who's on their way to their train, before its whistle, has stepped into steam.
+pub spec fn keeps_boarders_out(before: [Walker], after: [Walker], vents: [Vent]) -> Bool {
+  after.size == before.size
+    and (every who, walker in after {
+      if walker.is_boarding() {
+        before[who].is_boarding()
+          and (steam.is_in_steam(before[who].position, vents)
+            or not steam.is_in_steam(walker.position, vents))
+      }
+    })
+}
+
 // Moves everyone a step, and returns the collisions in the order that they happened.
 pub fn Crowd.advance(edit self, elapsed: Duration, vents: [Vent]) -> List<Collision> {
   claim nobody_comes_back(old @walkers, @walkers)
@@ -56,10 +74,17 @@ pub fn Crowd.advance(edit self, elapsed: Duration, vents: [Vent]) -> List<Collis
     }
   }
 
+  // A bump ends the route of both who are in it.
+  claim every collision in result { @ends_routes(collision) }
+
+  claim keeps_boarders_out(old @walkers, @walkers, vents)
+
   var collisions = List<Collision>()
   for who in 0..@walkers.size {
     invariant nobody_comes_back(old @walkers, @walkers)
     invariant every collision in collisions { is_between_two_here(collision, old @walkers) }
+    invariant keeps_boarders_out(old @walkers, @walkers, vents)
+    invariant every collision in collisions { @ends_routes(collision) }
 
     // An apology that began in this step runs down only at its traveler's own turn.
     invariant if elapsed < apology_time {
@@ -141,6 +166,12 @@ fn Crowd.walk(edit self, who: Int, elapsed: Duration, vents: [Vent]) -> Int? {
     is_between_two_here(Collision { mover: who, other }, old @walkers)
   }
 
+  claim keeps_boarders_out(old @walkers, @walkers, vents)
+  claim every anyone, walker in @walkers {
+    walker.plan is not :nudged(_) or (old @walkers)[anyone].plan is :nudged(_)
+  }
+
+  claim if result is some(other) { @ends_routes(Collision { mover: who, other }) }
   claim every anyone in 0..@walkers.size {
     @walkers[anyone].apology_left
       == if result == anyone or (anyone == who and result is not none) {

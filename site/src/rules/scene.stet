@@ -12,6 +12,10 @@ pub data Scene { bystanders: List<Bystander>, vents: List<Vent> }
 pub data Encounter { who: Int? = none, steam: Vent? = none }
 
 pub fn Scene.walk(self, line: [Vector]) -> Encounter {
+  claim if result.who is some(who) {
+    any other in @bystanders { other.who == who }
+  }
+
   var found = Encounter {}
   for i in 1..line.size {
     (from, to) = (line[i - 1], line[i])

@@ -20,7 +20,7 @@ const most_points = 200
 // People point at a traveler's body, which is up to this far from their feet.
 const body_range = 76.0
 
-pub type Sketch { pub readonly points: List<Vector> }
+pub type Sketch { pub readonly points: List<Vector> } where not points.is_empty()
 
 pub fn Sketch.new(start: Vector) -> Sketch { Sketch { points: [hall.nearest_on_floor(start)] } }
 

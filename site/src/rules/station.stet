@@ -439,3 +439,13 @@ fn Station.admit_next_wave(edit self) -> Event {
   arrivals.bring_in(edit @crowd, wave, platforms)
   :arrival(wave.parties.sum())
 }
+
+pub proof fn same_in_sight(one: Station, other: Station) {
+  require one.crowd.walkers.size == other.crowd.walkers.size
+  require every who in 0..one.crowd.walkers.size { one.is_in_sight(who) == other.is_in_sight(who) }
+  claim identical(one.in_sight(), other.in_sight())
+
+  prove identical(one.everyone(), other.everyone())
+
+  filter_same(one.everyone(), who => one.is_in_sight(who), who => other.is_in_sight(who))
+}
