@@ -310,3 +310,39 @@ test "a key doesn't disturb a drawing, unless it picks someone else" with Luck =
   tab.pointer_up()
   expect line_in(tab, ".order") == [place(tab, other), line[2]]
 }
+
+// Hides someone at this spot in the first cloud, and draws a read traveler's route through it.
+// Returns what the page then shows.
+fn draw_past_someone_hidden(x: F64, y: F64) -> List<Text> {
+  tab = begin(:noon, browser: "{x}")
+  [_, _, hidden, mover, ..] = names(tab) else panic("seven start")
+  wait(5.6s)
+  send_to_spot(tab, hidden, x, y)
+  wait(800ms)
+  playing.tap(tab, mover)
+  draw(tab, mover, [(330.0, 400.0), (330.0, 560.0)])
+  expect not names(tab).has(hidden) and tab.texts(css(".outlook")) == ["Through steam"]
+  shown = [tab.screen(), "{tab.count(css("main *"))} elements"]
+    + line_in(tab, ".aim")
+    + names(tab).map(name => place(tab, name))
+  tab.close()
+  shown
+}
+
+test "a route through a cloud looks the same whether or not someone is hidden on it" {
+  set_time_limit(120s)
+  expect draw_past_someone_hidden(335.0, 450.0) == draw_past_someone_hidden(280.0, 480.0)
+}
+
+test "a route disappears at its walker's whistle" {
+  set_time_limit(120s)
+  tab = begin(:morning)
+  name =
+    names(tab)[tab.texts(css(".name-plate .platform")).find("1") else panic("it has a passenger")]
+  wait(34.6s)
+  send_to_spot(tab, name, 45.0, 580.0)
+  wait(200ms)
+  expect orders(tab) == 1
+  wait(600ms)
+  expect orders(tab) == 0 and tab.count(css("[data-name={name}].hurrying")) == 1
+}

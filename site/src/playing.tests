@@ -13,8 +13,8 @@ pub LoadedDice is Luck {
 }
 
 // Sound needs a real browser, which is slower, so a test has to ask for it.
-pub fn begin(shift: Shift, with_sound: Bool = false) -> BrowserTab {
-  tab = open_tab("/")
+pub fn begin(shift: Shift, with_sound: Bool = false, browser: Str = "tab") -> BrowserTab {
+  tab = open_tab("/", browser: browser)
   tab.set_frame_rate(5)
   tab.click(css("[data-shift={shift.name}]"))
   if not with_sound { tab.click("Mute") }

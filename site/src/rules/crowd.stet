@@ -81,6 +81,7 @@ pub fn Crowd.advance(edit self, elapsed: Duration, vents: [Vent]) -> List<Collis
 
   var collisions = List<Collision>()
   for who in 0..@walkers.size {
+    // Each traveler's turn keeps what's claimed of the whole step.
     invariant nobody_comes_back(old @walkers, @walkers)
     invariant every collision in collisions { is_between_two_here(collision, old @walkers) }
     invariant keeps_boarders_out(old @walkers, @walkers, vents)
