@@ -30,7 +30,7 @@ pub live hint: Advice? = if @is_hinting and @phase == :playing {
   none
 }
 
-pub live hinted_way: Aim? = if @hint is some(:bump(mover, target, _)) {
+pub live hinted_way: Aim? = if @hint?.pair() is some((mover, target)) {
   aim.without_drawing(@station, mover, :person(target))
 } else {
   none

@@ -35,12 +35,19 @@ fn prompt() -> Text {
     some(:wait) => "There's nothing to untangle just now."
     some(:peek(who)) => "Tap {game.station.name(who)} to peek at the tag, and follow the thread until it makes a loop."
     some(:bump(mover, target, urgent)) => {
-      pair = "{game.station.name(mover)} into {game.station.name(target)}"
       platform = game.station.walker(urgent).platform.number()
-      advice = "Drag {pair} to split the known loop that departs first, from platform {platform}."
-      if obstacle(mover) is some(name) { "{advice} {name} is in the way." } else { advice }
+      drag(mover, target, "split the known loop that departs first, from platform {platform}")
+    }
+    some(:hand_over(holder, owner)) => {
+      platform = game.station.walker(owner).platform.number()
+      drag(holder, owner, "hand over {game.station.name(owner)}'s bag, for platform {platform}")
     }
   }
+}
+
+fn drag(mover: Int, target: Int, purpose: Str) -> Text {
+  advice = "Drag {game.station.name(mover)} into {game.station.name(target)} to {purpose}."
+  if obstacle(mover) is some(name) { "{advice} {name} is in the way." } else { advice }
 }
 
 // Who or what the hint has found no way round.

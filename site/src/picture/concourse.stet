@@ -5,7 +5,6 @@ import ../controls
 import ../game
 import ../rules/hall
 import ../rules/tangle
-import ../rules/timetable { last_call }
 import ../rules/vector { Vector }
 import ./bubble { Bubble }
 import ./figure { Figure }
@@ -100,11 +99,10 @@ view Tag(who: Int) {
 
 view NamePlate(who: Int) {
   live name = game.station.name(who)
-  live is_urgent = game.station.time_left(who) <= last_call and not game.station.is_sorted(who)
   live width = 32.0 + 8.0 * F64(@name.size)
 
   <g transform={svg.translate(game.station.walker(who).position)}>
-    <g class="name-plate" class.urgent={@is_urgent}>
+    <g class="name-plate" class.urgent={game.station.is_urgent(who)}>
       <rect x={-@width / 2.0} y="11" width={@width} height="19" rx="9.5"/>
       <circle cx={9.5 - @width / 2.0} cy="20.5" r="9.5"/>
       <text class="platform" x={9.5 - @width / 2.0} y="25">

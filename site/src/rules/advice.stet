@@ -1,10 +1,23 @@
 // What the hint button says to do next.
+import ./handover
 import ./hint
 import ./loops { is_loop }
 import ./station { Station }
 
 // `urgent` is the first to leave of those on the loop that the bump splits.
-pub type Advice = bump(mover: Int, target: Int, urgent: Int) | peek(Int) | wait
+pub type Advice =
+  | bump(mover: Int, target: Int, urgent: Int)
+  | hand_over(holder: Int, owner: Int)
+  | peek(Int)
+  | wait
+
+// Who's to be sent into whom.
+pub fn Advice.pair(self) -> (Int, Int)? {
+  match self {
+    :bump(mover, target, _) | :hand_over(mover, target) => (mover, target)
+    :peek(_) | :wait => none
+  }
+}
 
 // Whether two on this known loop aren't running or gone. That's all it takes to be nudged,
 // since anyone with a thread is in sight.
@@ -20,7 +33,7 @@ pub spec fn is_unread(station: Station, who: Int) -> Bool {
   station.can_nudge(who) and station.threads()[who] is none
 }
 
-// With no known loop to split, the best move is to find one.
+// A known loop comes first, even before a handover to someone who's about to leave.
 pub fn for_station(station: Station) -> Advice {
   // These are `hint.choose`'s promises, in terms of the station's own clocks.
   claim every members: List<Int> {
@@ -69,11 +82,26 @@ pub fn for_station(station: Station) -> Advice {
     every who in 0..station.threads().size { not is_unread(station, who) }
   }
 
-  departures = List.filled_by(station.threads().size, who => {
+  usual = split_or_peek(station)
+  if usual is :bump(..) { return usual }
+  names = List.filled_by(station.threads().size, who => Text(station.name(who)))
+  first = handover.choose(station.threads(), departures(station), names) else return usual
+  if usual is :wait or station.is_urgent(first.owner) {
+    :hand_over(first.holder, first.owner)
+  } else {
+    usual
+  }
+}
+
+fn departures(station: Station) -> List<Duration?> {
+  List.filled_by(station.threads().size, who => {
     if station.can_nudge(who) { some(station.time_left(who)) } else { none }
   })
+}
 
-  if hint.choose(station.threads(), departures) is some(split) {
+// The advice without handovers. With no known loop to split, the best move is to find one.
+pub fn split_or_peek(station: Station) -> Advice {
+  if hint.choose(station.threads(), departures(station)) is some(split) {
     return :bump(split.mover, split.target, split.urgent())
   }
 

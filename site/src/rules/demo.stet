@@ -20,10 +20,10 @@ pub fn opening() -> Station {
 expect loops.mix_ups(opening().threads()).size == 3
 
 pub fn take_turn(edit station: Station) {
-  match advice.for_station(station) {
+  match advice.split_or_peek(station) {
     :bump(mover, target, _) =>
       station.nudge(mover, aim.without_drawing(station, mover, :person(target)).route)
     :peek(who) => _ = station.peek(who)
-    :wait => return
+    :hand_over(..) | :wait => return
   }
 }

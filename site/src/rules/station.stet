@@ -10,7 +10,7 @@ import ./loops { Effect }
 import ./luggage { Luggage }
 import ./shift { Shift, Wave }
 import ./steam { Vent }
-import ./timetable { Platform, Timetable }
+import ./timetable { Platform, Timetable, last_call }
 import ./vector { Vector }
 import ./walker { Route, Target, Walker }
 
@@ -97,6 +97,11 @@ pub fn Station.time_left(self, who: Int) -> Duration {
 
 // Whether the player knows that a traveler has their own bag.
 pub fn Station.is_sorted(self, who: Int) -> Bool { @luggage.threads[who] == who }
+
+// Whether a traveler's name is red.
+pub fn Station.is_urgent(self, who: Int) -> Bool {
+  @time_left(who) <= last_call and not @is_sorted(who)
+}
 
 pub fn Station.sorted_count(self) -> Int { @everyone().count(who => @is_sorted(who)) }
 

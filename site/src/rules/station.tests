@@ -113,6 +113,38 @@ pub fn staged(spots: [(F64, F64)], clock: Duration = 0s) -> Station {
 
 expect staged([(100.0, 200.0), (300.0, 200.0), (500.0, 200.0)]).threads() == [2, 3, 0, 1]
 
+// One traveler in a scene, who has left if they have no spot. `holds` is the owner of their bag.
+pub data Part { at: (F64, F64)?, holds: Int, is_read: Bool = false, platform: Platform = :two }
+
+// Ada, Bruno, Cleo and so on stand still in these parts, and the vents are as in `staged`. Platform
+// 2's train leaves when given, 3's in 9 seconds and the others in two minutes.
+pub fn acted(parts: [Part], time_left: Duration, peeks: Int = most_peeks) -> Station {
+  var luggage = Luggage(:in_order), walkers = List<Walker>()
+  luggage.admit([parts.size])
+  for who, part in parts {
+    for other in who + 1..parts.size {
+      if luggage.unpack(other) == part.holds { luggage.bump(who, other) }
+    }
+
+    expect luggage.unpack(who) == part.holds
+    if part.is_read { luggage.peek(who) }
+    walkers.push(match part.at {
+      some((x, y)) => Walker { position: Vector { x, y }, platform: part.platform, plan: :rest(1h) }
+      none => Walker { position: hall.top_left, platform: part.platform, plan: :gone }
+    })
+  }
+
+  Station {
+    shift: :noon,
+    cast: Character.all,
+    crowd: Crowd { walkers, rng: random.new(1) },
+    timetable: Timetable([2m, time_left, 9s, 2m]),
+    waves_due: [],
+    luggage,
+    nerve: peek_recovery * peeks,
+  }
+}
+
 // Gives someone a plan that the player couldn't.
 pub fn set_plan(edit station: Station, who: Int, plan: Plan) {
   station.crowd.walkers[who].plan = plan
