@@ -1,5 +1,5 @@
 import test_tabs { BrowserTab, css, open_tab, wait }
-import ./playing { begin, bump, names, tag, tap }
+import ./playing { ada_and_bruno, ada_to_bruno, begin, bump, names, tag, tap }
 import ./rules/deal { Deal }
 
 with test_tabs
@@ -38,10 +38,10 @@ test "the first name plate's bag may be anybody else's" {
 }
 
 // Every shift has the same crowd, and the next of these deals.
-type SameCrowd { deals: List<Deal> }
+type SameCrowd { deals: List<Deal>, seed: Int = 1 }
 
 SameCrowd is Luck {
-  fn crowd_seed(self) -> Int { 1 }
+  fn crowd_seed(self) -> Int { @seed }
   fn deal(edit self) -> Deal { @deals.remove(0) }
 }
 
@@ -107,4 +107,32 @@ test "the page looks the same whatever is on the tags that haven't been read"
   (other_film, other_found) = watch_a_shift("other")
   for i, frame in film { expect frame == other_film[i] }
   expect found == "✓" and other_found != "✓"
+}
+
+// Returns all that's shown while Ada is offered as Bruno's holder, and then what his tag says.
+fn watch_a_handover(browser: Str) -> (List<List<Text?>>, Text) {
+  tab = begin(:morning, browser: browser)
+  tab.click("Hint")
+  wait(38s)
+  tap(tab, "Ada")
+  var film = List<List<Text?>>()
+  for _ in 0..4 {
+    expect tab.texts(css(".prompt")) == [ada_to_bruno]
+    film.push(look_at(tab))
+    wait(1s)
+  }
+
+  tap(tab, "Bruno")
+  found = tag(tab, "Bruno")
+  tab.close()
+  (film, found)
+}
+
+test "a handover looks the same whether or not the owner has the holder's bag"
+    with Luck = SameCrowd { deals: [:shuffled(23), :in_order], seed: ada_and_bruno.seed } {
+  set_time_limit(120s)
+  (film, found) = watch_a_handover("one")
+  (other_film, other_found) = watch_a_handover("other")
+  expect film == other_film
+  expect (found, other_found) == ("A", "C")
 }
