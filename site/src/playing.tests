@@ -64,8 +64,8 @@ pub fn line_in(tab: BrowserTab, part: Str) -> List<Text> {
 // (90, 452). The hint names the outer two.
 pub const row_of_three = LoadedDice { seed: 10 }
 
-// With these, the second shift starts with Ada, for platform 3, holding the bag of Bruno, whose train
-// leaves platform 2 in 55 seconds. Left alone, neither is bumped for 44.
+// With these, the second shift starts with Ada, for platform 3, holding the bag of Bruno, whose
+// train leaves platform 2 in 55 seconds. Left alone, neither is bumped for 44.
 pub const ada_and_bruno = LoadedDice { seed: 15878 }
 
 pub const ada_to_bruno = "Drag Ada into Bruno to hand over Bruno's bag, for platform 2."

@@ -1,7 +1,7 @@
 // What the hint button says to do next.
 import ./handover
 import ./hint
-import ./loops { is_loop }
+import ./loops { is_bump, is_loop }
 import ./station { Station }
 
 // `urgent` is the first to leave of those on the loop that the bump splits.
@@ -31,6 +31,28 @@ pub spec fn is_unread(station: Station, who: Int) -> Bool {
   require 0 <= who < station.threads().size
 
   station.can_nudge(who) and station.threads()[who] is none
+}
+
+// Whether a thread that's on no closed loop runs between these two, who are both in sight and not
+// running.
+spec fn is_handover(station: Station, holder: Int, owner: Int) -> Bool {
+  (every who in [holder, owner] {
+    0 <= who < station.threads().size
+      and station.is_in_sight(who)
+      and not station.walker(who).is_leaving()
+  })
+    and station.threads()[holder] == owner
+    and (every members: List<Int> {
+      not (is_loop(station.threads(), members) and members.has(holder))
+    })
+}
+
+// Whether a handover to this owner comes before a peek.
+spec fn is_due(station: Station, owner: Int) -> Bool {
+  require 0 <= owner < station.threads().size
+
+  station.time_left(owner) <= 20s
+    or (every who in 0..station.threads().size { not is_unread(station, who) })
 }
 
 // A known loop comes first, even before a handover to someone who's about to leave.
@@ -82,10 +104,56 @@ pub fn for_station(station: Station) -> Advice {
     every who in 0..station.threads().size { not is_unread(station, who) }
   }
 
+  // It offers a handover just when one is due, unless there's a loop to split.
+  claim if result is :hand_over(holder, owner) {
+    is_handover(station, holder, owner) and is_due(station, owner)
+  }
+
+  claim every holder in 0..station.threads().size {
+    every owner in 0..station.threads().size {
+      if is_handover(station, holder, owner) and is_due(station, owner) {
+        result is :hand_over(..) | :bump(..)
+      }
+    }
+  }
+
+  // No other handover's owner leaves sooner, or at the same time with an earlier name.
+  claim every holder in 0..station.threads().size {
+    every owner in 0..station.threads().size {
+      if result is :hand_over(_, first) and is_handover(station, holder, owner) {
+        station.time_left(first) < station.time_left(owner)
+          or (station.time_left(first) == station.time_left(owner)
+            and station.name(first) <= station.name(owner))
+      }
+    }
+  }
+
+  // Whichever of the two runs into the other, the owner gets their bag and neither loses their own.
+  claim if result is :hand_over(holder, owner) {
+    station.bags()[holder] != holder
+      and station.bags()[owner] != owner
+      and (every after: List<Int?> {
+        if is_bump(station.tags(), after, holder, owner)
+            or is_bump(station.tags(), after, owner, holder) {
+          after[owner] == owner
+        }
+      })
+  }
+
   usual = split_or_peek(station)
   if usual is :bump(..) { return usual }
-  names = List.filled_by(station.threads().size, who => Text(station.name(who)))
-  first = handover.choose(station.threads(), departures(station), names) else return usual
+  prove every holder in 0..station.threads().size {
+    every owner in 0..station.threads().size {
+      if is_handover(station, holder, owner) {
+        handover.can_hand_over(station.threads(), departures(station), holder, owner)
+      }
+    }
+  } by {
+    prove holder != owner or is_loop(station.threads(), [holder])
+  }
+
+  first = handover.choose(station.threads(), departures(station), names(station)) else return usual
+  proof is_on_no_loop(station, first.holder, first.owner)
   if usual is :wait or station.is_urgent(first.owner) {
     :hand_over(first.holder, first.owner)
   } else {
@@ -93,7 +161,33 @@ pub fn for_station(station: Station) -> Advice {
   }
 }
 
-fn departures(station: Station) -> List<Duration?> {
+// A loop that this thread was on could be split, by the two at its ends.
+proof fn is_on_no_loop(station: Station, holder: Int, owner: Int) {
+  require every who in [holder, owner] {
+    0 <= who < station.threads().size and station.can_nudge(who)
+  }
+
+  require holder != owner and station.threads()[holder] == owner
+  require every members: List<Int> { not can_split(station, members) }
+  claim is_handover(station, holder, owner)
+
+  prove every members: List<Int> {
+    not (is_loop(station.threads(), members) and members.has(holder))
+  } by {
+    if is_loop(station.threads(), members) and members.find(holder) is some(at) {
+      loops.listed_from(station.threads(), members, at)
+      from_holder = members[at..] + members[..at]
+      prove from_holder.size >= 2 and from_holder[0] == holder and from_holder[1] == owner
+      prove can_split(station, from_holder)
+    }
+  }
+}
+
+pub fn names(station: Station) -> List<Text> {
+  List.filled_by(station.threads().size, who => Text(station.name(who)))
+}
+
+pub fn departures(station: Station) -> List<Duration?> {
   List.filled_by(station.threads().size, who => {
     if station.can_nudge(who) { some(station.time_left(who)) } else { none }
   })

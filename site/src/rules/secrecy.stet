@@ -1,4 +1,5 @@
-// Proofs that no route or forecast gives away an unread tag, or where anyone hidden stands.
+// Proofs that no route, forecast or hint gives away an unread tag, or where anyone hidden stands.
+import ./advice
 import ./aim { as_drawn, forecast, scene_around, without_drawing }
 import ./sketch { Sketch }
 import ./station { Station, same_in_sight }
@@ -61,4 +62,28 @@ pub proof fn forecasts_keep_secrets(one: Station, other: Station, who: Int, rout
   }
 
   scenes_keep_secrets(one, other, who)
+}
+
+// Whether the same travelers are there for the same trains, and the same ones in sight are running.
+spec fn have_same_trains(one: Station, other: Station) -> Bool {
+  identical(one.cast, other.cast)
+    and one.crowd.walkers.size == other.crowd.walkers.size
+    and (every who in 0..one.crowd.walkers.size {
+      one.can_nudge(who) == other.can_nudge(who) and one.time_left(who) == other.time_left(who)
+    })
+}
+
+pub proof fn hints_keep_secrets(one: Station, other: Station) {
+  require look_alike(one, other) and have_same_trains(one, other)
+  require identical(one.threads(), other.threads())
+  claim if advice.for_station(one) returns first {
+    if advice.for_station(other) returns second { identical(first, second) }
+  }
+
+  same_in_sight(one, other)
+  prove identical(advice.names(one), advice.names(other))
+  prove identical(advice.departures(one), advice.departures(other))
+  prove if advice.split_or_peek(one) returns first {
+    if advice.split_or_peek(other) returns second { identical(first, second) }
+  }
 }

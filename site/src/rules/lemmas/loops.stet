@@ -2,7 +2,7 @@
 part of loops
 
 // A loop can be listed from any of its members.
-proof fn listed_from(threads: [Int?], members: [Int], at: Int) {
+pub proof fn listed_from(threads: [Int?], members: [Int], at: Int) {
   require is_loop(threads, members) and 0 <= at < members.size
 
   claim is_loop(threads, members[at..] + members[..at])
