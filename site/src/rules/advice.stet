@@ -176,9 +176,6 @@ proof fn is_on_no_loop(station: Station, holder: Int, owner: Int) {
   } by {
     if is_loop(station.threads(), members) and members.find(holder) is some(at) {
       loops.listed_from(station.threads(), members, at)
-      from_holder = members[at..] + members[..at]
-      prove from_holder.size >= 2 and from_holder[0] == holder and from_holder[1] == owner
-      prove can_split(station, from_holder)
     }
   }
 }

@@ -46,6 +46,7 @@ pub fn choose(threads: [Int?], departures: [Duration?], names: [Text]) -> Handov
       can_hand_over(threads, departures, it.holder, it.owner) and departures[it.owner] == least
     }
 
+    // No thread so far makes a more pressing handover than the best.
     invariant every earlier in 0..holder {
       every owner in 0..threads.size {
         if can_hand_over(threads, departures, earlier, owner) {
