@@ -47,11 +47,15 @@ pub fn point_to(tab: BrowserTab, name: Str) {
   tab.point_at(css(".concourse"), x, y - 25.0)
 }
 
-pub fn send_to_spot(tab: BrowserTab, name: Str, x: F64, y: F64) {
-  pick(tab, name)
+pub fn click_at(tab: BrowserTab, x: F64, y: F64) {
   tab.point_at(css(".concourse"), x, y)
   tab.pointer_down()
   tab.pointer_up()
+}
+
+pub fn send_to_spot(tab: BrowserTab, name: Str, x: F64, y: F64) {
+  pick(tab, name)
+  click_at(tab, x, y)
 }
 
 // The points of the one line that's drawn in this part of the picture.
