@@ -1,5 +1,5 @@
 // Helpers for the page tests, which know only what the page shows.
-import test_tabs { BrowserTab, becomes_true, css, open_tab, wait }
+import test_tabs { BrowserTab, becomes_true, css, open_blank_tab, open_tab, wait }
 import ./luck { Luck }
 import ./rules/deal { Deal }
 import ./rules/shift { Shift }
@@ -18,6 +18,17 @@ pub fn begin(shift: Shift, with_sound: Bool = false, browser: Str = "tab") -> Br
   tab.set_frame_rate(5)
   tab.click(css("[data-shift={shift.name}]"))
   if not with_sound { tab.click("Mute") }
+  tab
+}
+
+pub fn begin_by_touch(shift: Shift, width: Int, height: Int) -> BrowserTab {
+  tab = open_blank_tab()
+  tab.add_touch_screen()
+  tab.resize(width, height)
+  tab.visit("/")
+  tab.set_frame_rate(5)
+  tab.click(css("[data-shift={shift.name}]"))
+  tab.click("Mute")
   tab
 }
 
@@ -51,6 +62,11 @@ pub fn click_at(tab: BrowserTab, x: F64, y: F64) {
   tab.point_at(css(".concourse"), x, y)
   tab.pointer_down()
   tab.pointer_up()
+}
+
+pub fn touch_at(tab: BrowserTab, x: F64, y: F64) {
+  tab.finger_down(css(".concourse"), x, y)
+  tab.finger_up()
 }
 
 pub fn send_to_spot(tab: BrowserTab, name: Str, x: F64, y: F64) {
