@@ -1,9 +1,11 @@
 // Whom a point of the picture means.
-import test_tabs { BrowserTab, css, wait }
+import math { pi }
+import random
+import test_tabs { BoundingBox, BrowserTab, css, wait }
 import ../luck { Luck }
 import ../playing {
-  LoadedDice, begin, begin_by_touch, click_at, line_in, place, read_the_row, row_of_three, tag,
-  touch_at,
+  LoadedDice, begin, begin_by_touch, click_at, feet, line_in, names, pick, tap, place, read_the_row,
+  row_of_three, tag, touch_at,
 }
 
 with test_tabs, Luck = LoadedDice {}
@@ -64,4 +66,103 @@ test "on a phone, the bare floor is still a spot to go straight to" with Luck = 
   tab = wen_is_picked()
   touch_at(tab, 700.0, 540.0)
   expect line_in(tab, ".order") == [place(tab, "Wen"), "700.0 540.0"]
+}
+
+// Something of a traveler's, as the browser measures it. It fills at least an ellipse that's
+// `solid` times the size of its box.
+data Piece { name: Text, box: BoundingBox, solid: F64 }
+
+// Every piece in the picture, from the bottom up, in the order that README.md gives.
+fn pieces(tab: BrowserTab) -> List<Piece> {
+  everyone = names(tab)
+  var bodies = List<Piece>(), read_tags = List<Piece>(), marks = List<Piece>()
+  for name in everyone.sorted_by(name => feet(tab, name).1) {
+    for (part, solid) in [
+      (".figure", 0.0), (".torso > path:first-child", 0.6), ("circle[r='12']", 0.9),
+      (".suitcase", 0.0), (".suitcase rect", 0.9),
+    ] {
+      bodies.push(Piece { name, box: tab.bounding_box(css("[data-name={name}] {part}")), solid })
+    }
+
+    label = Piece { name, box: tab.bounding_box(css("[data-carrier={name}] .tag")), solid: 0.6 }
+    if tag(tab, name) == "?" { bodies.push(label) } else { read_tags.push(label) }
+    if tab.count(css("[data-over={name}]")) == 1 {
+      marks.push(Piece { name, box: tab.bounding_box(css("[data-over={name}]")), solid: 0.6 })
+    }
+  }
+
+  boxes = tab.bounding_boxes(css(".name-plate"))
+  plates = List.filled_by(boxes.size, i => Piece { name: everyone[i], box: boxes[i], solid: 0.9 })
+  bodies + plates + read_tags + marks
+}
+
+// A point in the hall's units, and whom anyone would see there.
+data Sighting { x: F64, y: F64, name: Text }
+
+// Points near the rims of the pieces, where nothing of anyone else's can be over them.
+fn sightings(tab: BrowserTab, count: Int, edit rng: random.Rng) -> List<Sighting> {
+  (all, hall) = (pieces(tab), tab.bounding_box(css(".concourse")))
+  var found = List<Sighting>()
+  while found.size < count {
+    (level, angle) = (rng.below(all.size), 2.0 * pi * rng.float())
+    Piece { name, box, solid } = all[level]
+    x = box.x + box.width * (1.0 + solid * angle.cos()) / 2.0
+    y = box.y + box.height * (1.0 + solid * angle.sin()) / 2.0
+    is_covered = all[level..].any(other => other.name != name and is_near(other.box, x, y))
+    if solid > 0.0 and not is_covered and is_near(hall, x, y, margin: -1.0) {
+      scale = 960.0 / hall.width
+      found.push(Sighting { x: (x - hall.x) * scale, y: (y - hall.y) * scale, name })
+    }
+  }
+
+  found
+}
+
+// A box leaves out the width of an outline.
+fn is_near(box: BoundingBox, x: F64, y: F64, margin: F64 = 3.0) -> Bool {
+  box.x - margin <= x <= box.x + box.width + margin
+    and box.y - margin <= y <= box.y + box.height + margin
+}
+
+// A Rush Hour crowd with a few tags read, whose speech bubbles are still showing.
+fn crowd_at_size(width: Int, height: Int) -> BrowserTab {
+  tab = begin_by_touch(:evening, width, height)
+  tab.set_reduced_motion(true)  // So that nothing moves once it has been measured.
+  wait(54s)
+  for name in ["Xavi", "Juno", "Vera", "Ivo"] { tap(tab, name) }
+  tab
+}
+
+fn has_lane(tab: BrowserTab, part: Str, from: Str, to: Str) -> Bool {
+  tab.count(css("{part} .core[d^='M {place(tab, from)} '][d$=' {place(tab, to)}']")) == 1
+}
+
+test "whoever is seen at a point is taken by a tap, a forecast and each end of a drag"
+    with Luck = rush {
+  set_time_limit(240s)
+  (width, height) = each((390, 750), (1280, 800))
+  tab = crowd_at_size(width, height)
+  var rng = random.new(width)
+
+  // Xavi is in hissing steam, so everyone else gets a mark.
+  pick(tab, "Xavi")
+  expect tab.count(css(".prospects .mark")) > 10
+  for seen in sightings(tab, 50, edit rng).filter(seen => seen.name != "Xavi") {
+    touch_at(tab, seen.x, seen.y)
+    expect has_lane(tab, ".order", "Xavi", seen.name)
+    pick(tab, "Xavi")
+  }
+
+  tab.press("escape")
+  for pair in sightings(tab, 50, edit rng).chunks(2) {
+    (from, to) = (pair[0], pair[1])
+    if from.name == to.name { continue }
+    tab.point_at(css(".concourse"), from.x, from.y)
+    tab.pointer_down()
+    tab.point_at(css(".concourse"), 480.0, 20.0)
+    tab.point_at(css(".concourse"), to.x, to.y)
+    expect has_lane(tab, ".aim", from.name, to.name)
+    tab.pointer_up()
+    expect has_lane(tab, ".order", from.name, to.name)
+  }
 }
