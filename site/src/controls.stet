@@ -1,7 +1,8 @@
 // Peeking and nudging. A traveler's route can be drawn, or they can be tapped and then sent with a
 // second tap.
 import ./game
-import ./rules/aim { Aim }
+import ./picture/pointing
+import ./rules/aim { Aim, Pointer }
 import ./rules/hall
 import ./rules/sketch { Sketch }
 import ./rules/vector { Vector }
@@ -15,7 +16,7 @@ const sidestep = 130.0
 data Press { pointer_id: Int, start: Vector, who: Int?, is_drag: Bool = false }
 
 var press: Press? = none
-var pointer: Vector? = none
+var pointer: Pointer? = none
 var picked: Int? = none
 
 // The line that's being dragged from whoever is picked.
@@ -24,7 +25,7 @@ var drawing: Sketch? = none
 // The traveler who's being aimed, so long as they can still be nudged.
 pub live aiming: Int? = if @picked is some(who) and game.can_nudge(who) { who } else { none }
 
-pub live target: Target? = @pointer.map(point => aim.target_at(game.station, point))
+pub live target: Target? = @pointer.map(it => aim.target_at(game.station, it))
 
 // The route that the pointer is offering. On the traveler who's being aimed, it offers to cancel.
 pub live offer: Aim? = if @aiming is some(who) and @target is some(end) and end != :person(who) {
@@ -43,6 +44,15 @@ task drop_lost_traveler {
   cancel()
 }
 
+// People walk under a pointer that's at rest.
+task watch_pointer {
+  run while game.phase == :playing and @pointer is not none
+  restart on game.station.clock
+
+  await next_draw()
+  if @pointer is some(resting) { place_pointer(resting.at) }
+}
+
 pub fn cancel() {
   @press = none
   @picked = none
@@ -56,18 +66,24 @@ fn point_of(event: PointerEvent) -> Vector { pixel_of(event) * scale_of(event) }
 
 fn pixel_of(event: PointerEvent) -> Vector { Vector { x: event.x, y: event.y } }
 
+// Until a press becomes a drag it's on whom it will tap, though their mark has gone meanwhile.
+fn place_pointer(at: Vector) {
+  tapped = if @press is some(held) and not held.is_drag { held.who } else { none }
+  @pointer = Pointer { at, over: if tapped is none { pointing.owner_at(at) } else { tapped } }
+}
+
 pub fn pointer_down(event: PointerEvent) {
   if game.phase != :playing or event.button != 0 or @press is not none { return }
-  @pointer = point_of(event)
-  who = aim.traveler_at(game.station, point_of(event))
+  at = point_of(event)
+  who = aim.traveler_at(game.station, Pointer { at, over: pointing.owner_at(at, with_marks: true) })
   @press = Press { pointer_id: event.id, start: pixel_of(event), who }
+  place_pointer(at)
 }
 
 pub fn pointer_move(event: PointerEvent) {
   if @press is some(other) and other.pointer_id != event.id { return }
-  @pointer = point_of(event)
-  held = @press else return
-  if not held.is_drag
+  if @press is some(held)
+      and not held.is_drag
       and held.who is some(who)
       and held.start.distance_to(pixel_of(event)) > drag_pixels {
     @press = Press { ..held, is_drag: true }
@@ -75,12 +91,15 @@ pub fn pointer_move(event: PointerEvent) {
     @drawing = Sketch(held.start * scale_of(event))
   }
 
-  draw_to(point_of(event))
+  move_to(point_of(event))
 }
 
-fn draw_to(point: Vector) {
-  who = @aiming else return
-  if edit @drawing is some(line) { line.extend(point, aim.scene_around(game.station, who)) }
+fn move_to(point: Vector) {
+  if @aiming is some(who) and edit @drawing is some(line) {
+    line.extend(point, aim.scene_around(game.station, who))
+  }
+
+  place_pointer(point)
 }
 
 pub fn pointer_up(event: PointerEvent) {
@@ -90,8 +109,8 @@ pub fn pointer_up(event: PointerEvent) {
   if not held.is_drag and held.who is some(who) {
     tap(who)
   } else {
-    @pointer = point_of(event)
-    draw_to(point_of(event))
+    // If the pointer hasn't moved, the route is the very one whose forecast is showing.
+    if @pointer?.at != point_of(event) { move_to(point_of(event)) }
     if @aiming is some(who) and @offer is some(offer) { game.nudge(who, offer.route) }
     cancel()
   }

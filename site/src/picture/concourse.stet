@@ -65,7 +65,7 @@ view Traveler(who: Int) {
     transform={svg.translate(@walker.position)}
   >
     <ellipse class="shadow" rx="20" ry="7"/>
-    <g transform={if @walker.faces_left { "scale(-1 1)" } else { "scale(1 1)" }}>
+    <g data-who={who} transform={if @walker.faces_left { "scale(-1 1)" } else { "scale(1 1)" }}>
       <Figure
         character={game.station.cast[who]}
         is_reading={@walker.is_reading}
@@ -84,7 +84,7 @@ view Tag(who: Int) {
   live color = game.threads.first_where(thread => thread.holder == who)?.color else tangle.twine
 
   <g data-carrier={game.station.name(who)} transform={svg.translate(@walker.position + @offset)}>
-    <g class="tag" class.unread={@owner is none} class.own={@owner == who}>
+    <g class="tag" data-who={who} class.unread={@owner is none} class.own={@owner == who}>
       <path fill={@color} d="M -9 10 V -7 L -4 -12 H 4 L 9 -7 V 10 z"/>
       <text y="5">
         match @owner {
@@ -102,7 +102,7 @@ view NamePlate(who: Int) {
   live width = 32.0 + 8.0 * F64(@name.size)
 
   <g transform={svg.translate(game.station.walker(who).position)}>
-    <g class="name-plate" class.urgent={game.station.is_urgent(who)}>
+    <g class="name-plate" data-who={who} class.urgent={game.station.is_urgent(who)}>
       <rect x={-@width / 2.0} y="11" width={@width} height="19" rx="9.5"/>
       <circle cx={9.5 - @width / 2.0} cy="20.5" r="9.5"/>
       <text class="platform" x={9.5 - @width / 2.0} y="25">

@@ -105,6 +105,7 @@ view Prospect(who: Int, other: Int) {
 
   if @sign != :unsure or @forecast.steam is not none {
     <g
+      data-who={other}
       data-over={game.station.name(other)}
       role="img"
       aria-label="{game.station.name(other)}: {wording(@offer, @forecast)}"

@@ -5,7 +5,7 @@ import test_tabs { BoundingBox, BrowserTab, css, wait }
 import ../luck { Luck }
 import ../playing {
   LoadedDice, begin, begin_by_touch, click_at, feet, line_in, names, pick, tap, place, read_the_row,
-  row_of_three, tag, touch_at,
+  row_of_three, send_to_spot, send_to_the_vent, tag, touch_at,
 }
 
 with test_tabs, Luck = LoadedDice {}
@@ -68,6 +68,74 @@ test "on a phone, the bare floor is still a spot to go straight to" with Luck = 
   expect line_in(tab, ".order") == [place(tab, "Wen"), "700.0 540.0"]
 }
 
+test "a pressed mark keeps its forecast, and one that isn't showing is floor"
+    with Luck = row_of_three {
+  tab = wen_is_picked()
+  tab.finger_down(css(".concourse"), 90.0, 368.0)
+  wait(200ms)
+  expect tab.count(css(".prospects")) == 0 and tab.texts(css(".outlook")) == ["Splits a loop"]
+  tab.cancel_touch()
+
+  // The marks go as soon as a mouse moves, even if that's onto one of them.
+  pick(tab, "Wen")
+  tab.point_at(css(".concourse"), 90.0, 368.0)
+  expect line_in(tab, ".aim") == [place(tab, "Wen"), "90.0 368.0"]
+  tab.pointer_down()
+  tab.pointer_up()
+  expect line_in(tab, ".order") == [place(tab, "Wen"), "90.0 368.0"]
+}
+
+test "a speech bubble is floor, and so is a name plate's place once its traveler has walked on"
+    with Luck = row_of_three {
+  tab = begin_by_touch(:dawn, 390, 750)
+  _ = read_the_row(tab)
+  pick(tab, "Wen")
+  expect tab.count(css(".remarks .bubble")) == 3
+  tab.point_at(css(".concourse"), 90.0, 350.0)
+  expect line_in(tab, ".aim").last() == "90.0 350.0"
+
+  send_to_spot(tab, "Kofi", 90.0, 200.0)
+  pick(tab, "Wen")
+  tab.point_at(css(".concourse"), 125.0, 474.0)
+  expect line_in(tab, ".aim").last() == place(tab, "Kofi")
+  wait(1s)
+  expect line_in(tab, ".aim").last() == "125.0 474.0"
+}
+
+// Expects a click here to read no tag, and to be this spot for someone who's picked.
+fn expect_floor(tab: BrowserTab, x: F64, y: F64, spot: Str) {
+  mover = names(tab)[0]
+  click_at(tab, x, y)
+  expect tab.name_of(css(".peeks")) == "4 left" and tab.count(css(".thread")) == 0
+  send_to_spot(tab, mover, x, y)
+  expect line_in(tab, ".order") == [place(tab, mover), spot]
+}
+
+test "where someone's face or name would be in billowing steam is floor" {
+  tab = begin(:noon)
+  wait(3s)
+  hidden = send_to_the_vent(tab)
+  wait(2.4s)
+  expect place(tab, hidden) == "270.0 410.0"
+  wait(1s)
+  expect not names(tab).has(hidden)
+  expect_floor(tab, 270.0, 361.0, "270.0 361.0")
+  expect_floor(tab, 270.0, 430.0, "270.0 430.0")
+}
+
+test "a click on someone who's still in the street isn't taken for one on their neighbor" {
+  set_time_limit(120s)
+  tab = begin(:dawn)
+  wait(28s)
+  neighbor = names(tab)[0]
+  send_to_spot(tab, neighbor, 535.0, 580.0)
+  wait(2.8s)
+
+  // A newcomer's top hat is just beside them.
+  expect place(tab, neighbor) == "535.0 580.0" and names(tab).size == 3
+  expect_floor(tab, 557.0, 572.0, "557.0 572.0")
+}
+
 // Something of a traveler's, as the browser measures it. It fills at least an ellipse that's
 // `solid` times the size of its box.
 data Piece { name: Text, box: BoundingBox, solid: F64 }
@@ -101,7 +169,7 @@ data Sighting { x: F64, y: F64, name: Text }
 
 // Points near the rims of the pieces, where nothing of anyone else's can be over them.
 fn sightings(tab: BrowserTab, count: Int, edit rng: random.Rng) -> List<Sighting> {
-  (all, hall) = (pieces(tab), tab.bounding_box(css(".concourse")))
+  (all, picture) = (pieces(tab), tab.bounding_box(css(".concourse")))
   var found = List<Sighting>()
   while found.size < count {
     (level, angle) = (rng.below(all.size), 2.0 * pi * rng.float())
@@ -109,9 +177,9 @@ fn sightings(tab: BrowserTab, count: Int, edit rng: random.Rng) -> List<Sighting
     x = box.x + box.width * (1.0 + solid * angle.cos()) / 2.0
     y = box.y + box.height * (1.0 + solid * angle.sin()) / 2.0
     is_covered = all[level..].any(other => other.name != name and is_near(other.box, x, y))
-    if solid > 0.0 and not is_covered and is_near(hall, x, y, margin: -1.0) {
-      scale = 960.0 / hall.width
-      found.push(Sighting { x: (x - hall.x) * scale, y: (y - hall.y) * scale, name })
+    if solid > 0.0 and not is_covered and is_near(picture, x, y, margin: -1.0) {
+      scale = hall.width / picture.width
+      found.push(Sighting { x: (x - picture.x) * scale, y: (y - picture.y) * scale, name })
     }
   }
 

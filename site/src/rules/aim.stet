@@ -14,14 +14,20 @@ const body_center = Vector { x: 0.0, y: -22.0 }
 
 const reach = 54.0
 
-pub fn traveler_at(station: Station, point: Vector) -> Int? {
-  feet = point - body_center
+// A point of the picture, and the traveler who's drawn on top there.
+pub data Pointer { at: Vector, over: Int? = none }
+
+pub fn traveler_at(station: Station, pointer: Pointer) -> Int? {
+  // Someone who's still coming in from the street can't be taken, and nor is their neighbor.
+  if pointer.over is some(who) { return if station.in_sight().has(who) { who } else { none } }
+
+  feet = pointer.at - body_center
   nearest = try station.in_sight().min_by(who => station.seen_at(who).distance_to(feet))
   if station.seen_at(nearest).distance_to(feet) <= reach { nearest } else { none }
 }
 
-pub fn target_at(station: Station, point: Vector) -> Target {
-  who = traveler_at(station, point) else return :spot(hall.nearest_on_floor(point))
+pub fn target_at(station: Station, pointer: Pointer) -> Target {
+  who = traveler_at(station, pointer) else return :spot(hall.nearest_on_floor(pointer.at))
   :person(who)
 }
 

@@ -13,7 +13,7 @@ fn trace_out(station: Station, hand: [Vector]) -> Sketch {
 
 // The route that Ada gets if the pointer passes through these points and is let go at the last.
 fn drawn(station: Station, hand: [Vector]) -> Route {
-  end = aim.target_at(station, hand[hand.size - 1])
+  end = aim.target_at(station, aim.Pointer { at: hand[hand.size - 1] })
   aim.as_drawn(station, 0, trace_out(station, hand), end).route
 }
 
