@@ -299,6 +299,31 @@ test "a drag that comes halfway back is walked halfway" with Luck = row_of_three
   expect orders(tab) == 0 and (feet(tab, mover).0 - 698.0).abs() < 1.0
 }
 
+// Moves the mouse in a straight line.
+fn glide(tab: BrowserTab, from: (F64, F64), to: (F64, F64), moves: Int) {
+  for i in 1..=moves {
+    done = F64(i) / F64(moves)
+    (x, y) = (from.0 + (to.0 - from.0) * done, from.1 + (to.1 - from.1) * done)
+    tab.point_at(css(".concourse"), x, y)
+  }
+}
+
+test "coming back along the lane rubs it out, from a face, a coat or a name"
+    with Luck = row_of_three {
+  set_time_limit(120s)
+  tab = begin(:dawn)
+  y = each(269.0, 296.0, 338.0)
+  tab.point_at(css(".concourse"), 848.0, y)
+  tab.pointer_down()
+  glide(tab, (848.0, y), (200.0, 405.0), 20)
+  expect line_in(tab, ".aim") == [place(tab, "Wen"), "200.0 405.0"]
+  glide(tab, (200.0, 405.0), (718.0, 335.0), 16)
+  tab.pointer_up()
+  expect line_in(tab, ".order") == [place(tab, "Wen"), "718.0 335.0"]
+  wait(1s)
+  expect place(tab, "Wen") == "718.0 335.0" and not tab.has_text(css(".news"), "bumped")
+}
+
 test "a key doesn't disturb a drawing, unless it picks someone else" with Luck = row_of_three {
   tab = begin(:dawn)
   [mover, _, other] = names(tab) else panic("three start")
