@@ -88,6 +88,67 @@ test "a line that crosses itself, or turns back beside itself, isn't rubbed out"
   expect length_of(line_of(station, 0, drawn(station, hand))) > 0.93 * length_of(hand)
 }
 
+test "a sharp turn is kept, though it heads back toward the walker" {
+  station = staged([(200.0, 260.0)])
+  (press_y, angle) = (each(211.0, 260.0), each(30.0, 45.0, 70.0) * pi / 180.0)
+  end = (800.0 - 350.0 * angle.cos(), 240.0 + 350.0 * angle.sin())
+  hand = strokes([(200.0, press_y), (800.0, 240.0), end], each(1.0, 7.0, 25.0, 60.0))
+  expect drawn(station, hand) is Route { bends: [corner, ..], .. } and corner.x > 740.0
+}
+
+// Ada and a few others, and a drag that begins anywhere from her mark to the end of her name plate.
+// It has up to three stretches, and may end with a small hook or on someone's face.
+fn any_drag(edit rng: random.Rng, stride: F64) -> (Station, List<Vector>) {
+  spots = scattered(edit rng, rng.between(1, 5), 1).map(((x, y)) => (2.0 * x - 700.0, y - 100.0))
+  (x, y) = spots[0]
+  var corners: List<(F64, F64)> = [(x + F64(rng.between(-60, 60)), y + F64(rng.between(-90, 40)))]
+  for _ in 0..rng.between(1, 3) {
+    corners.push((F64(rng.between(80, 880)), F64(rng.between(190, 540))))
+  }
+
+  (last, other) = (corners[corners.size - 1], spots[spots.size - 1])
+  match rng.below(3) {
+    0 => corners.push((last.0 + F64(rng.between(-30, 30)), last.1 + F64(rng.between(-30, 30))))
+    1 => corners.push((other.0, other.1 - 49.0))
+    else => {}
+  }
+
+  (staged(spots), strokes(corners, stride))
+}
+
+// How far Ada is sent if the pointer is let go at its last point, as a spot.
+fn length_walked(station: Station, hand: [Vector]) -> F64 {
+  end = Target.spot(hand[hand.size - 1])
+  length_of(line_of(station, 0, aim.as_drawn(station, 0, trace_out(station, hand), end).route))
+}
+
+// A hand that's back within this of where it had been has left no return trip.
+const sidestep = 45.0
+
+test "wherever a drag began, coming back along the lane that's shown rubs it out" (seed: u16) {
+  var rng = random.new(seed)
+  stride = 2.0 + 40.0 * rng.float()
+  (station, out) = any_drag(edit rng, stride)
+  route = drawn(station, out)
+  if route.end == :person(0) { return }  // That shows no lane.
+
+  lane = strokes(line_of(station, 0, route).map(at => (at.x, at.y)), stride)
+  kept = 1 + rng.below(lane.size)
+  if length_of(lane[kept - 1..]) < 100.0 { return }
+  back = shaken(lane[kept - 1..lane.size - 1].reversed(), 3.0 * rng.float(), edit rng)
+  expect length_walked(station, out + back) < length_of(lane[..kept]) + sidestep
+}
+
+test "so does retracing the stroke" (seed: u16) {
+  var rng = random.new(seed)
+  stride = 2.0 + 40.0 * rng.float()
+  (station, out) = any_drag(edit rng, stride)
+  kept = 1 + rng.below(out.size)
+  back = shaken(out[kept - 1..].reversed(), 3.0 * rng.float(), edit rng)
+  expect length_walked(station, out + back)
+    < length_of([station.seen_at(0)] + out[..kept]) + sidestep
+}
+
 test "a shaky hand draws a straight line" (seed: u16) {
   var rng = random.new(seed)
   hand = strokes([(200.0, 260.0), (600.0, 330.0)], 2.0 + 20.0 * rng.float())
