@@ -95,8 +95,11 @@ pub fn pointer_move(event: PointerEvent) {
 }
 
 fn move_to(point: Vector) {
-  if @aiming is some(who) and edit @drawing is some(line) {
-    line.extend(point, aim.scene_around(game.station, who))
+  if @aiming is some(who) {
+    lane = @offer.map(shown => aim.line_of(game.station, who, shown.route)) else []
+    if edit @drawing is some(line) {
+      line.extend(point, lane, aim.scene_around(game.station, who))
+    }
   }
 
   place_pointer(point)

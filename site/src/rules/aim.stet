@@ -19,7 +19,9 @@ pub data Pointer { at: Vector, over: Int? = none }
 
 pub fn traveler_at(station: Station, pointer: Pointer) -> Int? {
   // Someone who's still coming in from the street can't be taken, and nor is their neighbor.
-  if pointer.over is some(who) { return if station.in_sight().has(who) { who } else { none } }
+  if pointer.over is some(who) {
+    return if station.in_sight().has(who) { who } else { none }
+  }
 
   feet = pointer.at - body_center
   nearest = try station.in_sight().min_by(who => station.seen_at(who).distance_to(feet))

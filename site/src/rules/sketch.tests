@@ -7,7 +7,17 @@ import ./walker { Route, Target }
 
 fn trace_out(station: Station, hand: [Vector]) -> Sketch {
   var line = Sketch(hand[0])
-  for at in hand[1..] { line.extend(at, aim.scene_around(station, 0)) }
+  for i in 1..hand.size {
+    end = aim.target_at(station, aim.Pointer { at: hand[i - 1] })
+    lane = if end == :person(0) {
+      []
+    } else {
+      line_of(station, 0, aim.as_drawn(station, 0, line, end).route)
+    }
+
+    line.extend(hand[i], lane, aim.scene_around(station, 0))
+  }
+
   line
 }
 
@@ -33,7 +43,7 @@ fn shaken(hand: [Vector], by: F64, edit rng: random.Rng) -> List<Vector> {
   hand.map(at => at + point(rng.float() - 0.5, rng.float() - 0.5) * 2.0 * by)
 }
 
-fn length_of(line: [Vector]) -> F64 {
+fn length(line: [Vector]) -> F64 {
   List.filled_by(line.size - 1, i => line[i].distance_to(line[i + 1])).sum()
 }
 
@@ -85,7 +95,7 @@ test "a line that crosses itself, or turns back beside itself, isn't rubbed out"
   }
 
   hand = strokes([(200.0, 260.0), (500.0, 260.0)] + turns, each(2.0, 25.0))
-  expect length_of(line_of(station, 0, drawn(station, hand))) > 0.93 * length_of(hand)
+  expect length(line_of(station, 0, drawn(station, hand))) > 0.93 * length(hand)
 }
 
 test "a sharp turn is kept, though it heads back toward the walker" {
@@ -119,7 +129,7 @@ fn any_drag(edit rng: random.Rng, stride: F64) -> (Station, List<Vector>) {
 // How far Ada is sent if the pointer is let go at its last point, as a spot.
 fn length_walked(station: Station, hand: [Vector]) -> F64 {
   end = Target.spot(hand[hand.size - 1])
-  length_of(line_of(station, 0, aim.as_drawn(station, 0, trace_out(station, hand), end).route))
+  length(line_of(station, 0, aim.as_drawn(station, 0, trace_out(station, hand), end).route))
 }
 
 // A hand that's back within this of where it had been has left no return trip.
@@ -134,19 +144,22 @@ test "wherever a drag began, coming back along the lane that's shown rubs it out
 
   lane = strokes(line_of(station, 0, route).map(at => (at.x, at.y)), stride)
   kept = 1 + rng.below(lane.size)
-  if length_of(lane[kept - 1..]) < 100.0 { return }
+  if length(lane[kept - 1..]) < 100.0 { return }
   back = shaken(lane[kept - 1..lane.size - 1].reversed(), 3.0 * rng.float(), edit rng)
-  expect length_walked(station, out + back) < length_of(lane[..kept]) + sidestep
+  expect length_walked(station, out + back) < length(lane[..kept]) + sidestep
 }
 
 test "so does retracing the stroke" (seed: u16) {
   var rng = random.new(seed)
   stride = 2.0 + 40.0 * rng.float()
   (station, out) = any_drag(edit rng, stride)
+
+  // A stroke that has already rubbed out some of itself isn't all there to retrace.
+  line = trace_out(station, out)
+  if length(line.stroke else line.points) < length(out) - sidestep { return }
   kept = 1 + rng.below(out.size)
   back = shaken(out[kept - 1..].reversed(), 3.0 * rng.float(), edit rng)
-  expect length_walked(station, out + back)
-    < length_of([station.seen_at(0)] + out[..kept]) + sidestep
+  expect length_walked(station, out + back) < length([station.seen_at(0)] + out[..kept]) + sidestep
 }
 
 test "a shaky hand draws a straight line" (seed: u16) {
