@@ -1,6 +1,6 @@
 import random
 import ./routes { point, straight, via }
-import ./station { bumps, set_plan, staged }
+import ./station { Part, acted, bumps, set_plan, staged }
 
 test "a forecast names whoever would be hit" {
   var station = Station(:dawn, 1, :in_order)
@@ -67,6 +67,50 @@ test "a whistle ends a route, and a new nudge replaces one" {
   expect station.walker(0).plan == :nudged(via([(100.0, 200.0)], :spot(point(100.0, 500.0))))
   _ = station.advance(120ms)
   expect station.walker(0).plan is :run
+}
+
+// Sends Ada to Bruno as two taps would. Expects her to follow him for just as long as he's here,
+// and then to stand where she is.
+fn see_bruno_go(edit station: Station, frame: Duration) {
+  station.nudge(0, without_drawing(station, 0, :person(1)).route)
+  while station.walker(1).is_here() {
+    expect station.walker(0).plan is :nudged(_)
+    expect bumps(station.advance(frame)).is_empty()
+  }
+
+  stop = station.seen_at(0)
+  expect station.walker(0).plan is :rest(_)
+  expect station.advance(1.4s).is_empty() and station.seen_at(0) == stop
+}
+
+test "a route to a traveler ends when their train takes them, and not while they run" {
+  var station = acted(
+    [
+      Part { at: (880.0, 560.0), holds: 1, is_read: true, platform: :four },
+      Part { at: (360.0, 260.0), holds: 0, is_read: true },
+      Part { at: (440.0, 215.0), holds: 3, is_read: true, platform: :four },
+      Part { at: (100.0, 560.0), holds: 2, is_read: true, platform: :four },
+    ],
+    1s,
+  )
+
+  see_bruno_go(edit station, each(20ms, 16_667us))
+  expect 2.8s < station.clock < 2.9s
+  expect station.advance(5s - station.clock).is_empty() and station.threads() == [1, 0, 3, 2]
+}
+
+test "a route to a traveler ends when they board early with their own bag" {
+  var station = acted(
+    [
+      Part { at: (880.0, 560.0), holds: 2 },
+      Part { at: (360.0, 260.0), holds: 1, is_read: true },
+      Part { at: none, holds: 0 },
+    ],
+    1m,
+  )
+
+  see_bruno_go(edit station, each(20ms, 16_667us))
+  expect station.seen_at(0).distance_to(hall.door(:two)) > 400.0
 }
 
 test "a route that's given during an apology starts from where it was drawn" {
