@@ -45,6 +45,14 @@ pub spec fn Crowd.ends_routes(self, collision: Collision) -> Bool {
   }
 }
 
+pub spec fn follow_only_those_here(walkers: [Walker]) -> Bool {
+  every walker in walkers {
+    if walker.plan is :nudged(route) and route.end is :person(other) {
+      0 <= other < walkers.size and walkers[other].is_here()
+    }
+  }
+}
+
 // Whether nobody who's on their way to their train, before its whistle, has stepped into steam.
 pub spec fn keeps_boarders_out(before: [Walker], after: [Walker], vents: [Vent]) -> Bool {
   after.size == before.size
@@ -78,6 +86,7 @@ pub fn Crowd.advance(edit self, elapsed: Duration, vents: [Vent]) -> List<Collis
   claim every collision in result { @ends_routes(collision) }
 
   claim keeps_boarders_out(old @walkers, @walkers, vents)
+  claim if follow_only_those_here(old @walkers) { follow_only_those_here(@walkers) }
 
   var collisions = List<Collision>()
   for who in 0..@walkers.size {

@@ -52,6 +52,8 @@ pub type Station {
   claim every who, walker in @crowd.walkers {
     not is_hidden(walker, @shift, @clock) or @luggage.threads[who] is none
   }
+  // Nobody is on a route to someone who has left.
+  claim crowd.follow_only_those_here(@crowd.walkers)
   claim 0s <= @nerve <= peek_recovery * most_peeks
 
 // The seed decides all that can be seen, and the deal decides only the bags.
