@@ -359,6 +359,27 @@ test "a route through a cloud looks the same whether or not someone is hidden on
   expect draw_past_someone_hidden(335.0, 450.0) == draw_past_someone_hidden(280.0, 480.0)
 }
 
+test "a lane to a traveler disappears as they board, and its walker stops"
+    with Luck = row_of_three {
+  set_time_limit(120s)
+  tab = begin(:dawn)
+  (boarder, middle, mover) = read_the_row(tab)
+  bump(tab, boarder, middle)
+  wait(2s)
+  playing.pick(tab, mover)
+  playing.tap(tab, boarder)
+  expect orders(tab) == 1
+  while names(tab).has(boarder) {
+    expect orders(tab) == 1
+    wait(200ms)
+  }
+
+  stop = place(tab, mover)
+  expect orders(tab) == 0
+  wait(1s)
+  expect place(tab, mover) == stop
+}
+
 test "a route disappears at its walker's whistle" {
   set_time_limit(120s)
   tab = begin(:morning)

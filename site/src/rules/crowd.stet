@@ -94,6 +94,7 @@ pub fn Crowd.advance(edit self, elapsed: Duration, vents: [Vent]) -> List<Collis
     invariant nobody_comes_back(old @walkers, @walkers)
     invariant every collision in collisions { is_between_two_here(collision, old @walkers) }
     invariant keeps_boarders_out(old @walkers, @walkers, vents)
+    invariant if follow_only_those_here(old @walkers) { follow_only_those_here(@walkers) }
     invariant every collision in collisions { @ends_routes(collision) }
 
     // An apology that began in this step runs down only at its traveler's own turn.
@@ -177,6 +178,7 @@ fn Crowd.walk(edit self, who: Int, elapsed: Duration, vents: [Vent]) -> Int? {
   }
 
   claim keeps_boarders_out(old @walkers, @walkers, vents)
+  claim if follow_only_those_here(old @walkers) { follow_only_those_here(@walkers) }
   claim every anyone, walker in @walkers {
     walker.plan is not :nudged(_) or (old @walkers)[anyone].plan is :nudged(_)
   }
@@ -228,6 +230,8 @@ fn Crowd.walk(edit self, who: Int, elapsed: Duration, vents: [Vent]) -> Int? {
 // Takes someone on a route to each bend that this stride reaches with nobody in the way, so that
 // they cut no corner. Returns what's left of the stride.
 fn Crowd.pass_bends(edit self, who: Int, stride: F64) -> F64 {
+  claim if follow_only_those_here(old @walkers) { follow_only_those_here(@walkers) }
+
   var left = stride
   while @walkers[who].plan is :nudged(route) and route.bends.first() is some(bend) {
     gap = @walkers[who].position.distance_to(bend)
@@ -265,12 +269,37 @@ pub fn walk_until_contact(from: Vector, to: Vector, bystander: Vector) -> F64? {
 }
 
 fn Crowd.stop_if_arrived(edit self, who: Int, goal: Vector, stride: F64) {
-  edit walker = @walkers[who]
+  walker = @walkers[who]
   if walker.plan is :board | :run {
-    if hall.is_in_doorway(walker.position, walker.platform) { walker.plan = :gone }
+    if hall.is_in_doorway(walker.position, walker.platform) { @depart(who) }
   } else if walker.position.distance_to(goal) <= stride {
-    walker.plan = :rest(1ms * @rng.between(1500, 4500))
+    @come_to_rest(who)
   }
+}
+
+// Every route to a traveler ends as they go through their door.
+fn Crowd.depart(edit self, who: Int) {
+  claim if follow_only_those_here(old @walkers) { follow_only_those_here(@walkers) }
+
+  // Only plans change, and nobody's but theirs and their followers'.
+  claim @walkers.size == old @walkers.size and not @walkers[who].is_here()
+  claim every anyone, walker in old @walkers {
+    identical(@walkers[anyone], Walker { ..walker, plan: @walkers[anyone].plan })
+      and (anyone == who
+        or identical(@walkers[anyone], walker)
+        or (walker.is_following(who) and @walkers[anyone].plan is :rest(_)))
+  }
+
+  @walkers[who].plan = :gone
+  for other in 0..@walkers.size {
+    invariant every earlier in 0..other { not @walkers[earlier].is_following(who) }
+
+    if @walkers[other].is_following(who) { @come_to_rest(other) }
+  }
+}
+
+fn Crowd.come_to_rest(edit self, who: Int) {
+  @walkers[who].plan = :rest(1ms * @rng.between(1500, 4500))
 }
 
 // Those who'd be within `range` of a step to `next`, and nearer than they are now.

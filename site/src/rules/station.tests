@@ -420,7 +420,7 @@ test "that holds through a whole shift of peeking and shoving" {
   var station = Station(each(:noon, :evening), seed, :shuffled(seed)), rng = random.new(seed)
   moves = List.filled_by(330, _ => {
     (a, b) = (u8.wrap(rng.next()), u8.wrap(rng.next()))
-    if rng.chance(0.6) { Move.peek(a) } else { Move.nudge(a, b) }
+    if rng.chance(0.5) { Move.peek(a) } else { Move.nudge(a, b) }
   })
 
   play_beside_a_model(edit station, moves)

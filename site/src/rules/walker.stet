@@ -40,6 +40,10 @@ pub fn Walker.is_boarding(self) -> Bool { @plan is :board | :make_way(_) }
 pub fn Walker.is_apologizing(self) -> Bool { @apology_left > 0s }
 pub fn Walker.is_walking(self) -> Bool { @plan.speed > 0.0 and not @is_apologizing() }
 
+pub fn Walker.is_following(self, other: Int) -> Bool {
+  @plan is :nudged(route) and route.end == :person(other)
+}
+
 // A bump makes someone forget where they were going, unless their train is leaving.
 pub fn Walker.apologize_to(edit self, other: Vector) {
   @apology_left = apology_time
