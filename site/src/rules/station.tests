@@ -333,6 +333,27 @@ test "someone with their own bag walks out of the steam when it starts to hiss" 
   see_ada_off(edit station, 20ms)
 }
 
+// Ada is known to have her own bag, and the others stand still with each other's. The vent at
+// (270, 410) has just started to hiss.
+fn caught_in_steam(spots: [(F64, F64)]) -> Station {
+  others = spots.size - 1
+  parts = List.filled_by(spots.size, who => Part {
+    at: spots[who],
+    holds: if who == 0 { 0 } else { 1 + who % others },
+    is_read: who == 0,
+  })
+
+  var station = acted(parts, 1m)
+  station.clock = 2s
+  station
+}
+
+test "two people standing near don't keep them in it" {
+  var station = caught_in_steam([(285.0, 435.0), (363.0, 418.0), (325.0, 504.0)])
+  see_ada_off(edit station, each(20ms, 16_667us))
+  expect station.luggage.unpack(0) == 0
+}
+
 test "nor do they step into it to get past people who stand about" (seed: u16) {
   set_time_limit(120s)
   var rng = random.new(seed), spots = List<(F64, F64)>()
