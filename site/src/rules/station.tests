@@ -1,3 +1,4 @@
+import math { pi }
 import ./advice
 import ./aim
 import ./demo
@@ -352,6 +353,51 @@ test "two people standing near don't keep them in it" {
   var station = caught_in_steam([(285.0, 435.0), (363.0, 418.0), (325.0, 504.0)])
   see_ada_off(edit station, each(20ms, 16_667us))
   expect station.luggage.unpack(0) == 0
+}
+
+// How far it is out of the steam by the best straight line that touches nobody, found by pacing out
+// every third degree.
+fn paces_to_safety(station: Station) -> F64? {
+  others = station.in_sight()[1..].map(who => station.seen_at(who))
+  lengths = List.filled_by(120, i => F64(i) * pi / 60.0).filter_map(angle => {
+    for paces in 0..200 {
+      feet = station.seen_at(0) + Vector { x: angle.cos(), y: angle.sin() } * F64(paces)
+      if others.any(other => other.distance_to(feet) < 40.1) { break }
+      if feet.distance_to(Vector { x: 270.0, y: 410.0 }) > 95.1 { return some(F64(paces)) }
+    }
+
+    none
+  })
+
+  lengths.min()
+}
+
+test "with a clear straight way out, and just time to walk it, they're out before it billows" (
+  seed: u16,
+) {
+  set_time_limit(120s)
+  var rng = random.new(seed), spots = List<(F64, F64)>()
+  for tried in 0..rng.between(4, 16) {
+    (angle, radius) = (2.0 * pi * rng.float(), rng.float() * if tried == 0 { 94.0 } else { 140.0 })
+    (x, y) = (270.0 + radius * angle.cos(), 410.0 + radius * angle.sin())
+    if spots.all(other => (other.0 - x).hypot(other.1 - y) >= 40.0) { spots.push((x, y)) }
+  }
+
+  if spots.size < 3 { return }
+  var station = caught_in_steam(spots)
+  paces = paces_to_safety(station) else return
+  if rng.chance(0.3) {
+    set_plan(edit station, 0, :make_way(Vector { x: 270.0, y: 410.0 }))
+  }
+
+  // She walks at 105 a second, and has two steps of the clock to spare.
+  station.clock = 6s - 1ms * (paces / 0.105).ceil().to_int_clamped(0, 4000) - 40ms
+  frame = 1ms * rng.between(4, 20)
+  while station.clock < 6.2s {
+    expect station.advance(frame).is_empty() and station.is_sorted(0)
+    feet = station.seen_at(0)
+    expect spots[1..].all(((x, y)) => feet.distance_to(Vector { x, y }) > 39.999)
+  }
 }
 
 test "nor do they step into it to get past people who stand about" (seed: u16) {
