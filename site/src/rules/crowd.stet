@@ -1,5 +1,6 @@
 // How the travelers move, and when they collide. It knows nothing of their bags.
 import random { Rng }
+import ./escape
 import ./hall
 import ./steam { Vent }
 import ./vector { Vector }
@@ -111,6 +112,8 @@ pub fn Crowd.advance(edit self, elapsed: Duration, vents: [Vent]) -> List<Collis
       @step_back(who, elapsed, vents)
     } else if @walkers[who].plan is :rest(time_left) {
       @rest(who, time_left - elapsed)
+    } else if @way_out(who, vents) is some(exit) {
+      @walk_out(who, exit, elapsed)
     } else if @walk(who, elapsed, vents) is some(other) {
       collisions.push(Collision { mover: who, other })
     }
@@ -169,6 +172,27 @@ fn Crowd.rest(edit self, who: Int, time_left: Duration) {
   }
 }
 
+// Where someone with their own bag can get straight out of the steam that's around them.
+fn Crowd.way_out(self, who: Int, vents: [Vent]) -> Vector? {
+  if not @walkers[who].is_boarding() { return none }
+  here = @walkers[who].position
+  vent = try vents.first_where(vent => vent.threatens(here))
+  var people = List<Vector>()
+  for other, walker in @walkers {
+    if other != who and walker.is_here() { people.push(walker.position) }
+  }
+
+  escape.exit(here, vent, people)
+}
+
+// The way is clear, and there may be no time to dodge or to keep a polite distance.
+fn Crowd.walk_out(edit self, who: Int, exit: Vector, elapsed: Duration) {
+  edit walker = @walkers[who]
+  way = exit - walker.position
+  walker.position += way.limited_to(walker.plan.speed * elapsed.float_seconds())
+  walker.face(way.unit())
+}
+
 // Returns whoever this step ran into.
 fn Crowd.walk(edit self, who: Int, elapsed: Duration, vents: [Vent]) -> Int? {
   require @walkers[who].is_here()
@@ -222,7 +246,7 @@ fn Crowd.walk(edit self, who: Int, elapsed: Duration, vents: [Vent]) -> Int? {
   }
 
   @walkers[who].position = next
-  if heading.x.abs() > 0.2 { @walkers[who].faces_left = heading.x < 0.0 }
+  @walkers[who].face(heading)
   @stop_if_arrived(who, goal, if plan is :nudged(_) { 0.0 } else { stride })
   none
 }

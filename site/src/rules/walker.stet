@@ -44,6 +44,10 @@ pub fn Walker.is_following(self, other: Int) -> Bool {
   @plan is :nudged(route) and route.end == :person(other)
 }
 
+pub fn Walker.face(edit self, heading: Vector) {
+  if heading.x.abs() > 0.2 { @faces_left = heading.x < 0.0 }
+}
+
 // A bump makes someone forget where they were going, unless their train is leaving.
 pub fn Walker.apologize_to(edit self, other: Vector) {
   @apology_left = apology_time
