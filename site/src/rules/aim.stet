@@ -18,14 +18,20 @@ const reach = 54.0
 pub data Pointer { at: Vector, over: Int? = none }
 
 pub fn traveler_at(station: Station, pointer: Pointer) -> Int? {
+  // It's never anyone who's hidden or gone, whatever the picture says.
+  claim if result is some(who) {
+    0 <= who < station.threads().size and station.is_in_sight(who)
+  }
+
   // Someone who's still coming in from the street can't be taken, and nor is their neighbor.
   if pointer.over is some(who) {
     return if station.in_sight().has(who) { who } else { none }
   }
 
   feet = pointer.at - body_center
-  nearest = try station.in_sight().min_by(who => station.seen_at(who).distance_to(feet))
-  if station.seen_at(nearest).distance_to(feet) <= reach { nearest } else { none }
+  gaps = station.in_sight().map(who => (who, station.seen_at(who).distance_to(feet)))
+  (nearest, gap) = try gaps.min_by(it => it.1)
+  if gap <= reach { nearest } else { none }
 }
 
 pub fn target_at(station: Station, pointer: Pointer) -> Target {

@@ -1,6 +1,7 @@
-// Proofs that no route, forecast or hint gives away an unread tag, or where anyone hidden stands.
+// Proofs that no tap, route, forecast or hint gives away an unread tag, or where anyone hidden
+// stands.
 import ./advice
-import ./aim { as_drawn, forecast, scene_around, without_drawing }
+import ./aim { Pointer, as_drawn, forecast, scene_around, target_at, without_drawing }
 import ./sketch { Sketch }
 import ./station { Station, same_in_sight }
 import ./walker { Route, Target }
@@ -20,6 +21,15 @@ spec fn look_alike(one: Station, other: Station) -> Bool {
 spec fn is_valid(station: Station, who: Int, end: Target) -> Bool {
   0 <= who < station.crowd.walkers.size
     and (if end is :person(other) { 0 <= other < station.crowd.walkers.size })
+}
+
+pub proof fn pointing_keeps_secrets(one: Station, other: Station, pointer: Pointer) {
+  require look_alike(one, other)
+  claim if target_at(one, pointer) returns first {
+    if target_at(other, pointer) returns second { identical(first, second) }
+  }
+
+  same_in_sight(one, other)
 }
 
 pub proof fn scenes_keep_secrets(one: Station, other: Station, who: Int) {
