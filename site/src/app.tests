@@ -40,8 +40,7 @@ test "an Escape that's held down pauses the shift, and doesn't resume it" {
 
 // What the page shows once a key has been held, with the focus on the Pause button.
 fn after_holding(key: Str, repeats: Int) -> Text {
-  tab = open_tab("/")
-  tab.click(css("[data-shift=dawn]"))
+  tab = begin(:dawn, with_sound: true)
   tab.focus("Pause")
   tab.key_down(key)
   for _ in 0..repeats { tab.key_repeat(key) }
@@ -91,10 +90,10 @@ test "the keys that the pause menu lists hold a door and hurry the clock" {
 }
 
 test "a shift fits a phone, and all of its stage is in view however it's held" {
-  tab = open_tab("/")
   (width, height) = each((360, 640), (844, 390), (1280, 640))
-  tab.resize(width, height)
-  tab.click(css("[data-shift=evening]"))
+
+  // A click on Mute could scroll the page.
+  tab = begin(:evening, window: (width, height), with_sound: true)
   expect not tab.overflows_horizontally(css("html"))
   (board, concourse) = (tab.bounding_box(css(".departures")), tab.bounding_box(css(".concourse")))
   expect board.y >= 0.0 and concourse.y + concourse.height <= F64(height)

@@ -1,7 +1,7 @@
 import random
 import test_tabs { css, wait }
 import ./luck { Luck }
-import ./playing { LoadedDice, begin, bump, names, send_to_the_vent, tag, tap }
+import ./playing { LoadedDice, begin, bump, names, pick, send_to_the_vent, tag, tap }
 
 with test_tabs, Luck = LoadedDice {}
 
@@ -88,7 +88,7 @@ test "a bubble names only a bag whose tag is showing, through shoves and steam" 
     for _ in 0..4 {
       [mover, other] = rng.sample(names(tab), 2) else break
       tap(tab, mover)
-      tab.press("shift+{mover.first_bytes(1).lower_ascii()}")
+      pick(tab, mover)
       tap(tab, other)
     }
 

@@ -1,14 +1,13 @@
-import test_tabs { BrowserTab, css, open_blank_tab, wait }
+import test_tabs { BrowserTab, css, wait }
 import ./luck { Luck }
 import ./playing {
   LoadedDice, begin, bump, feet, line_in, names, nearest_to_the_vent, place, point_to, read_the_row,
-  row_of_three, send_to_spot, send_to_the_vent, tag,
+  route_count, row_of_three, send_to_spot, send_to_the_vent, tag, touch_at, wait_for_routes_to_end,
 }
 
 with test_tabs, Luck = LoadedDice {}
 
 fn is_aiming(tab: BrowserTab) -> Bool { tab.count(css(".aim")) == 1 }
-fn orders(tab: BrowserTab) -> Int { tab.count(css(".order")) }
 
 test "a click peeks, and a drag along the thread hands the bag back" {
   tab = begin(:dawn, with_sound: true)
@@ -24,7 +23,7 @@ test "a click peeks, and a drag along the thread hands the bag back" {
   point_to(tab, b)
   expect tab.texts(css(".outlook")) == ["Splits a loop"]
   tab.pointer_up()
-  while orders(tab) > 0 { wait(200ms) }
+  wait_for_routes_to_end(tab)
   expect [tag(tab, a), tag(tab, b)] == [c.first_bytes(1), "✓"]
   expect tab.texts(css(".loop .members")) == ["{a} → {c} ↺"]
   expect tab.texts(css(".reunited")) == ["1 of 7"]
@@ -61,7 +60,7 @@ test "a drag that's brought back, or ended by Escape, neither nudges nor peeks" 
   expect tab.texts(css(".outlook")) == ["Anyone's guess"]
   if each(true, false) { tab.press("escape") } else { point_to(tab, a) }
   tab.pointer_up()
-  expect orders(tab) == 0 and not is_aiming(tab)
+  expect route_count(tab) == 0 and not is_aiming(tab)
   expect tab.name_of(css(".peeks")) == "4 left"
 }
 
@@ -72,9 +71,9 @@ test "a second finger can't take over a drag, and a canceled touch sends nobody"
   tab.finger_move(css(".concourse"), 480.0, 160.0)
   tab.finger_down(css(".concourse"), 20.0, 20.0, finger: 2)
   tab.finger_up(finger: 2)
-  expect is_aiming(tab) and orders(tab) == 0
+  expect is_aiming(tab) and route_count(tab) == 0
   tab.cancel_touch()
-  expect not is_aiming(tab) and orders(tab) == 0
+  expect not is_aiming(tab) and route_count(tab) == 0
 }
 
 test "time runs at a quarter speed during an aim, and an arrow sends the traveler aside" {
@@ -175,15 +174,11 @@ test "whatever the pointer finds out about a bump, the keyboard is told too" {
 }
 
 test "a finger that picks someone is shown the marks before its second tap" {
-  tab = open_blank_tab()
-  tab.add_touch_screen()
-  tab.visit("/")
-  tab.click(css("[data-shift=dawn]"))
+  tab = begin(:dawn, by_touch: true, with_sound: true)
   [a, b, c] = names(tab) else panic("three start")
   for name in [a, b, c, a] {
     (x, y) = feet(tab, name)
-    tab.finger_down(css(".concourse"), x, y)
-    tab.finger_up()
+    touch_at(tab, x, y)
   }
 
   expect is_aiming(tab) and tab.bounding_boxes(css(".prospects .splits")).size == 2
@@ -222,7 +217,7 @@ test "the keys and two taps take the way round that the hint draws" with Luck = 
   left = line_in(tab, ".order")
   expect left[0] == place(tab, mover) and left.last() == place(tab, owner)
   expect left[1..left.size - 1] == way[1..way.size - 1]
-  while orders(tab) > 0 { wait(200ms) }
+  wait_for_routes_to_end(tab)
   expect [tag(tab, owner), tag(tab, middle)] == ["✓", mover.first_bytes(1)]
 }
 
@@ -265,7 +260,7 @@ test "a straight drag is warned of the one in the middle, and bumps them" with L
   draw(tab, mover, [(90.0, 430.0)])
   expect tab.texts(css(".outlook")) == ["{middle} is in the way"]
   tab.pointer_up()
-  while orders(tab) > 0 { wait(200ms) }
+  wait_for_routes_to_end(tab)
   expect tab.has_text(css(".news"), "{mover} bumped into {middle}.")
   expect tag(tab, owner) == middle.first_bytes(1)
 }
@@ -285,7 +280,7 @@ test "an arc that's drawn by mouse or finger shows on the floor, and is walked"
   expect line_in(tab, ".order") == line
   wait(2s)
   expect line_in(tab, ".order") == [place(tab, mover), line[2], place(tab, owner)]
-  while orders(tab) > 0 { wait(200ms) }
+  wait_for_routes_to_end(tab)
   expect [tag(tab, owner), tag(tab, middle)] == ["✓", mover.first_bytes(1)]
 }
 
@@ -296,7 +291,7 @@ test "a drag that comes halfway back is walked halfway" with Luck = row_of_three
   tab.pointer_up()
   expect line_in(tab, ".order").size == 2
   wait(1.2s)
-  expect orders(tab) == 0 and (feet(tab, mover).0 - 698.0).abs() < 1.0
+  expect route_count(tab) == 0 and (feet(tab, mover).0 - 698.0).abs() < 1.0
 }
 
 // Moves the mouse in a straight line.
@@ -368,14 +363,14 @@ test "a lane to a traveler disappears as they board, and its walker stops"
   wait(2s)
   playing.pick(tab, mover)
   playing.tap(tab, boarder)
-  expect orders(tab) == 1
+  expect route_count(tab) == 1
   while names(tab).has(boarder) {
-    expect orders(tab) == 1
+    expect route_count(tab) == 1
     wait(200ms)
   }
 
   stop = place(tab, mover)
-  expect orders(tab) == 0
+  expect route_count(tab) == 0
   wait(1s)
   expect place(tab, mover) == stop
 }
@@ -388,7 +383,7 @@ test "a route disappears at its walker's whistle" {
   wait(34.6s)
   send_to_spot(tab, name, 45.0, 580.0)
   wait(200ms)
-  expect orders(tab) == 1
+  expect route_count(tab) == 1
   wait(600ms)
-  expect orders(tab) == 0 and tab.count(css("[data-name={name}].hurrying")) == 1
+  expect route_count(tab) == 0 and tab.count(css("[data-name={name}].hurrying")) == 1
 }

@@ -1,4 +1,4 @@
-import test_tabs { BrowserTab, css, open_tab, wait }
+import test_tabs { BrowserTab, css, wait }
 import ./playing { ada_and_bruno, ada_to_bruno, begin, bump, names, tag, tap }
 import ./rules/deal { Deal }
 
@@ -73,10 +73,7 @@ fn look_at(tab: BrowserTab) -> List<Text?> {
 // Reads the first three tags, and then bumps two newcomers blindly, which gives one their own bag
 // if the deal is in order. Returns all that was shown, and then what a peek at that newcomer finds.
 fn watch_a_shift(browser: Str) -> (List<List<Text?>>, Text) {
-  tab = open_tab("/", browser: browser)
-  tab.set_frame_rate(5)
-  tab.click(css("[data-shift=dawn]"))
-  tab.click("Mute")
+  tab = begin(:dawn, browser: browser)
   var film: List<List<Text?>> = [look_at(tab)]
   wait(35s)
   [a, b, c, mover, newcomer, _, _] = names(tab) else panic("seven are here")

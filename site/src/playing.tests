@@ -1,5 +1,5 @@
 // Helpers for the page tests, which know only what the page shows.
-import test_tabs { BrowserTab, becomes_true, css, open_blank_tab, open_tab, wait }
+import test_tabs { BrowserTab, becomes_true, css, open_blank_tab, wait }
 import ./luck { Luck }
 import ./rules/deal { Deal }
 import ./rules/shift { Shift }
@@ -12,23 +12,22 @@ pub LoadedDice is Luck {
   fn deal(self) -> Deal { @bags }
 }
 
-// Sound needs a real browser, which is slower, so a test has to ask for it.
-pub fn begin(shift: Shift, with_sound: Bool = false, browser: Str = "tab") -> BrowserTab {
-  tab = open_tab("/", browser: browser)
-  tab.set_frame_rate(5)
-  tab.click(css("[data-shift={shift.name}]"))
-  if not with_sound { tab.click("Mute") }
-  tab
-}
-
-pub fn begin_by_touch(shift: Shift, width: Int, height: Int) -> BrowserTab {
-  tab = open_blank_tab()
-  tab.add_touch_screen()
-  tab.resize(width, height)
+// Opens the page and starts a shift. `window` is a width and a height in pixels. Sound needs a real
+// browser, which is slower, so a test has to ask for it.
+pub fn begin(
+  shift: Shift,
+  window: (Int, Int)? = none,
+  by_touch: Bool = false,
+  with_sound: Bool = false,
+  browser: Str = "tab",
+) -> BrowserTab {
+  tab = open_blank_tab(browser: browser)
+  if by_touch { tab.add_touch_screen() }
+  if window is some((width, height)) { tab.resize(width, height) }
   tab.visit("/")
   tab.set_frame_rate(5)
   tab.click(css("[data-shift={shift.name}]"))
-  tab.click("Mute")
+  if not with_sound { tab.click("Mute") }
   tab
 }
 
@@ -97,18 +96,26 @@ pub fn read_the_row(tab: BrowserTab) -> (Text, Text, Text) {
   (right, middle, left)
 }
 
+// How many travelers are seen to be on a route.
+pub fn route_count(tab: BrowserTab) -> Int { tab.count(css(".order")) }
+
+pub fn wait_for_routes_to_end(tab: BrowserTab) {
+  expect becomes_true(8s, () => route_count(tab) == 0)
+}
+
 // Sends one traveler at another, and waits for the apology.
 pub fn bump(tab: BrowserTab, mover: Str, other: Str) {
   pick(tab, mover)
   tap(tab, other)
-  expect becomes_true(8s, () => tab.count(css(".order")) == 0)
+  wait_for_routes_to_end(tab)
 }
 
+// They can get to the first vent without a bump.
 pub fn nearest_to_the_vent(tab: BrowserTab) -> Text {
   names(tab).sorted_by(name => (feet(tab, name).0 - 270.0).hypot(feet(tab, name).1 - 410.0))[0]
 }
 
-// Sends whoever is nearest to the first vent, since they can get there without a bump.
+// Returns whom it sent.
 pub fn send_to_the_vent(tab: BrowserTab) -> Text {
   first = nearest_to_the_vent(tab)
   send_to_spot(tab, first, 270.0, 410.0)

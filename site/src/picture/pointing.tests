@@ -4,12 +4,13 @@ import random
 import test_tabs { BoundingBox, BrowserTab, css, wait }
 import ../luck { Luck }
 import ../playing {
-  LoadedDice, begin, begin_by_touch, click_at, feet, line_in, names, pick, tap, place, read_the_row,
-  row_of_three, send_to_spot, send_to_the_vent, tag, touch_at,
+  LoadedDice, begin, click_at, feet, line_in, names, pick, place, read_the_row, row_of_three,
+  send_to_spot, send_to_the_vent, tag, tap, touch_at, wait_for_routes_to_end,
 }
 
 with test_tabs, Luck = LoadedDice {}
 
+const phone = (390, 750)
 const rush = LoadedDice { seed: 5, bags: :shuffled(5) }
 
 // Xavi stands at about (665, 403), just behind Cleo at (679, 450).
@@ -39,7 +40,7 @@ test "in a huddle, a click or a drag on a name or a face takes that traveler" wi
 
 // The row on a phone, with every tag read and Wen picked.
 fn wen_is_picked() -> BrowserTab {
-  tab = begin_by_touch(:dawn, 390, 750)
+  tab = begin(:dawn, window: phone, by_touch: true)
   _ = read_the_row(tab)
   touch_at(tab, 848.0, 296.0)
   expect tab.count(css("[data-over=Kofi] .splits")) == 1
@@ -52,12 +53,12 @@ test "on a phone, either end of a name plate or the top of a mark takes the way 
   tab = wen_is_picked()
   (x, y) = each((90.0, 430.0), (125.0, 474.0), (54.0, 474.0), (90.0, 372.0))
   touch_at(tab, x, y)
-  while tab.count(css(".order")) > 0 { wait(200ms) }
+  wait_for_routes_to_end(tab)
   expect tab.texts(css(".news")) == ["Wen bumped into Kofi. Kofi has the right bag!"]
 }
 
 test "on a phone, the end of a name reads its tag" with Luck = row_of_three {
-  tab = begin_by_touch(:dawn, 390, 750)
+  tab = begin(:dawn, window: phone, by_touch: true)
   touch_at(tab, 125.0, 474.0)
   expect tag(tab, "Kofi") == "E"
 }
@@ -87,7 +88,7 @@ test "a pressed mark keeps its forecast, and one that isn't showing is floor"
 
 test "a speech bubble is floor, and so is a name plate's place once its traveler has walked on"
     with Luck = row_of_three {
-  tab = begin_by_touch(:dawn, 390, 750)
+  tab = begin(:dawn, window: phone, by_touch: true)
   _ = read_the_row(tab)
   pick(tab, "Wen")
   expect tab.count(css(".remarks .bubble")) == 3
@@ -194,7 +195,7 @@ fn is_near(box: BoundingBox, x: F64, y: F64, margin: F64 = 3.0) -> Bool {
 
 // A Rush Hour crowd with a few tags read, whose speech bubbles are still showing.
 fn crowd_at_size(width: Int, height: Int) -> BrowserTab {
-  tab = begin_by_touch(:evening, width, height)
+  tab = begin(:evening, window: (width, height), by_touch: true)
   tab.set_reduced_motion(true)  // So that nothing moves once it has been measured.
   wait(54s)
   for name in ["Xavi", "Juno", "Vera", "Ivo"] { tap(tab, name) }

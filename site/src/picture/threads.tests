@@ -1,6 +1,6 @@
 import test_tabs { becomes_true, css, wait }
 import ../luck { Luck }
-import ../playing { LoadedDice, begin, feet, names, place, tag, tap }
+import ../playing { LoadedDice, begin, click_at, feet, names, nearest_to_the_vent, place, tag, tap }
 import ../rules/cast { Character }
 
 with test_tabs, Luck = LoadedDice {}
@@ -76,15 +76,10 @@ test "a tag can't be read during a pause" {
 test "whoever the steam hides comes out of it with an unread tag" {
   tab = begin(:noon)
   wait(3s)
-
-  // Whoever is nearest to the vent can get there without a bump.
-  first =
-    names(tab).sorted_by(name => (feet(tab, name).0 - 270.0).hypot(feet(tab, name).1 - 410.0))[0]
+  first = nearest_to_the_vent(tab)
   tap(tab, first)
   tap(tab, first)
-  tab.point_at(css(".concourse"), 270.0, 410.0)
-  tab.pointer_down()
-  tab.pointer_up()
+  click_at(tab, 270.0, 410.0)
   wait(2.4s)
   expect tag(tab, first) != "?" and tab.count(css(".thread")) == 1
 
