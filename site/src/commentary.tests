@@ -1,7 +1,7 @@
 import random
 import test_tabs { css, wait }
 import ./luck { Luck }
-import ./playing { LoadedDice, begin, bump, names, pick, send_to_the_vent, tag, tap }
+import ./playing { LoadedDice, begin, bump, names, pick, row_of_three, send_to_the_vent, tag, tap }
 
 with test_tabs, Luck = LoadedDice {}
 
@@ -69,6 +69,14 @@ test "a bump across a loop of four is announced as a split" {
   bump(tab, a, c)
   expect tab.texts(css(".news")) == ["{a} bumped into {c}. That split a loop in two."]
   expect tab.texts(css(".loop .members")).sorted() == ["{a} → {d} ↺", "{b} → {c} ↺"].sorted()
+}
+
+test "new passengers and whistles are announced" with Luck = row_of_three {
+  tab = begin(:dawn)
+  wait(30.4s)
+  expect tab.texts(css(".news")) == ["4 more passengers have arrived, all with the wrong bag."]
+  wait(50s)
+  expect tab.texts(css(".news")) == ["All aboard for Port Lemon, at platform 1!"]
 }
 
 // The tag on the bag that a bubble speaks of, if it speaks of one.

@@ -21,6 +21,10 @@ fn huddle() -> BrowserTab {
   tab
 }
 
+fn has_lane(tab: BrowserTab, part: Str, from: Str, to: Str) -> Bool {
+  tab.count(css("{part} .core[d^='M {place(tab, from)} '][d$=' {place(tab, to)}']")) == 1
+}
+
 test "in a huddle, a click or a drag on a name or a face takes that traveler" with Luck = rush {
   set_time_limit(120s)
   tab = huddle()
@@ -36,6 +40,25 @@ test "in a huddle, a click or a drag on a name or a face takes that traveler" wi
     tab.pointer_up()
     expect tab.attribute(css(".order .core[d^='M {place(tab, name)}']"), "d") is not none
   }
+}
+
+test "from hissing steam, a mark and a forecast agree, and a name plate on top takes the lane"
+    with Luck = rush {
+  set_time_limit(120s)
+  tab = huddle()
+  tap(tab, "Xavi")
+  tap(tab, "Xavi")
+  expect tab.count(css("[data-over=Vera] .steamy .splits svg")) == 1
+  expect tab.name_of(css("[data-over=Vera]")) == "Vera: Splits a loop, through steam"
+
+  tab.point_at(css(".concourse"), 552.0, 427.0)
+  expect has_lane(tab, ".aim", "Xavi", "Vera")
+  expect tab.texts(css(".outlook")) == ["Splits a loop, through steam"]
+
+  // Ivo's name plate lies over Vera here.
+  tab.point_at(css(".concourse"), 546.5, 382.0)
+  expect has_lane(tab, ".aim", "Xavi", "Ivo")
+  expect tab.texts(css(".outlook")) == ["Anyone's guess, through steam"]
 }
 
 // The row on a phone, with every tag read and Wen picked.
@@ -200,10 +223,6 @@ fn crowd_at_size(width: Int, height: Int) -> BrowserTab {
   wait(54s)
   for name in ["Xavi", "Juno", "Vera", "Ivo"] { tap(tab, name) }
   tab
-}
-
-fn has_lane(tab: BrowserTab, part: Str, from: Str, to: Str) -> Bool {
-  tab.count(css("{part} .core[d^='M {place(tab, from)} '][d$=' {place(tab, to)}']")) == 1
 }
 
 test "whoever is seen at a point is taken by a tap, a forecast and each end of a drag"

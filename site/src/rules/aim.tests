@@ -113,6 +113,30 @@ test "a route to a traveler ends when they board early with their own bag" {
   expect station.seen_at(0).distance_to(hall.door(:two)) > 400.0
 }
 
+test "two routes to one traveler both end in the step that takes him through his door" {
+  var station = acted(
+    [
+      Part { at: (880.0, 560.0), holds: 2 },
+      Part { at: (360.0, 260.0), holds: 1, is_read: true },
+      Part { at: (60.0, 560.0), holds: 0 },
+    ],
+    1m,
+  )
+
+  for who in [0, 2] {
+    station.nudge(who, without_drawing(station, who, :person(1)).route)
+  }
+
+  while station.walker(1).is_here() {
+    expect [0, 2].all(who => station.walker(who).is_following(1))
+    expect station.advance(20ms).is_empty()
+  }
+
+  expect 0.9s < station.clock < 1.1s and [0, 2].all(who => station.walker(who).plan is :rest(_))
+  expect station.seen_at(0).distance_to(point(726.0, 455.0)) < 1.0
+  expect station.seen_at(2).distance_to(point(177.0, 420.0)) < 1.0
+}
+
 test "a route that's given during an apology starts from where it was drawn" {
   var station = staged([(400.0, 260.0), (442.0, 260.0), (345.0, 180.0)])
   station.nudge(0, straight(:person(1)))

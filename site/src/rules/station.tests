@@ -355,6 +355,21 @@ test "two people standing near don't keep them in it" {
   expect station.luggage.unpack(0) == 0
 }
 
+test "someone who's hemmed in loses their thread to the steam, but keeps their bag" {
+  var station = caught_in_steam([
+    (270.0, 410.0), (330.0, 410.0), (300.0, 462.0), (240.0, 462.0), (210.0, 410.0), (240.0, 358.0),
+    (300.0, 358.0),
+  ])
+
+  _ = station.advance(3.9s)
+  expect station.threads()[0] == 0
+  _ = station.advance(0.2s)
+  expect not station.is_in_sight(0) and station.threads()[0] is none and station.sorted_count() == 0
+  _ = station.advance(4s)
+  expect station.is_in_sight(0) and station.bump_count == 0
+  expect station.peek(0) and station.is_sorted(0)
+}
+
 // How far it is out of the steam by the best straight line that touches nobody, found by pacing out
 // every third degree.
 fn paces_to_safety(station: Station) -> F64? {
