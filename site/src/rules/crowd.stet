@@ -1,16 +1,11 @@
 // How the travelers move, and when they collide. It knows nothing of their bags.
 import random { Rng }
+import ./contact { hair, walk_until_contact }
 import ./escape
 import ./hall
 import ./steam { Vent }
 import ./vector { Vector }
 import ./walker { Route, Walker, apology_time }
-
-// Two travelers collide when one would step nearer than this to the other.
-pub const contact = 40.0
-
-// Distances this close count as equal, so that rounding can't part a walk from its forecast.
-pub const hair = 0.000001
 
 const personal_space = 48.0
 const dodge_range = 85.0
@@ -282,14 +277,6 @@ fn Crowd.first_in_the_way(self, who: Int, next: Vector) -> Int? {
   }
 
   first
-}
-
-// How far someone gets before touching a bystander, or none if they'd pass by or walk away.
-pub fn walk_until_contact(from: Vector, to: Vector, bystander: Vector) -> F64? {
-  ahead = (to - from).unit()
-  (along, aside) = ((bystander - from).dot(ahead), (bystander - from).dot(ahead.turned()))
-  if along <= 0.0 or aside.abs() >= contact - hair { return none }
-  along - (contact * contact - aside * aside).sqrt()
 }
 
 fn Crowd.stop_if_arrived(edit self, who: Int, goal: Vector, stride: F64) {

@@ -1,5 +1,5 @@
 // The shortest straight way out of the steam that touches nobody.
-import ./crowd { contact, walk_until_contact }
+import ./contact { touching, walk_until_contact }
 import ./steam { Vent }
 import ./vector { Vector }
 
@@ -7,7 +7,7 @@ import ./vector { Vector }
 const spare = 0.01
 
 const rim = steam.radius + spare
-const berth = contact + spare
+const brushing = touching + spare
 
 // Where that way reaches the rim, or none if the walker is hemmed in. No cloud reaches a wall.
 pub fn exit(here: Vector, vent: Vent, people: [Vector]) -> Vector? {
@@ -23,13 +23,13 @@ pub fn exit(here: Vector, vent: Vent, people: [Vector]) -> Vector? {
 // The directions that pass someone on either side, and those that reach the rim just beside them.
 fn brushing_by(feet: Vector, here: Vector, vent: Vent) -> List<Vector> {
   (gap, from_vent) = (here.distance_to(feet), vent.center.distance_to(feet))
-  if from_vent > rim + berth { return [] }
-  sine = min(berth / gap, 1.0)
+  if from_vent > rim + brushing { return [] }
+  sine = min(brushing / gap, 1.0)
   passing = either_side(feet - here, (1.0 - sine * sine).sqrt())
-  if from_vent < rim - berth { return passing }
+  if from_vent < rim - brushing { return passing }
 
   // This is the law of cosines, for the angle at the vent.
-  cosine = (rim * rim + from_vent * from_vent - berth * berth) / (2.0 * rim * from_vent)
+  cosine = (rim * rim + from_vent * from_vent - brushing * brushing) / (2.0 * rim * from_vent)
   passing
     + either_side(feet - vent.center, min(cosine, 1.0)).map(out => vent.center + out * rim - here)
 }

@@ -1,6 +1,6 @@
 // What the player can see of the floor around one traveler. Routes are judged by this alone, so
 // they can't give away a tag or anyone who's hidden.
-import ./crowd { hair, walk_until_contact }
+import ./contact { hair, walk_until_contact }
 import ./steam { Vent }
 import ./vector { Vector }
 

@@ -5,7 +5,7 @@ import ./vector { Vector }
 pub const radius = 95.0
 
 // Those who go round the steam pass this far from its vent.
-const berth = radius + 20.0
+const passing_radius = radius + 20.0
 
 const cycle = 20s
 
@@ -52,15 +52,15 @@ pub fn detour(here: Vector, goal: Vector, vents: [Vent]) -> Vector {
   for vent in vents {
     if vent.pressure == :quiet { continue }
     outward = (if here == vent.center { goal - here } else { here - vent.center }).unit()
-    if vent.threatens(here) { return here + outward * berth }
+    if vent.threatens(here) { return here + outward * passing_radius }
 
     nearest = vent.center.nearest_between(here, goal)
-    if nearest == here or nearest.distance_to(vent.center) >= berth { continue }
+    if nearest == here or nearest.distance_to(vent.center) >= passing_radius { continue }
 
     // This is the tangent on the goal's side.
     aside = outward.turned() * (if outward.turned().dot(goal - here) >= 0.0 { 1.0 } else { -1.0 })
-    sine = min(berth / here.distance_to(vent.center), 1.0)
-    return here + (aside * sine - outward * (1.0 - sine * sine).sqrt()) * berth
+    sine = min(passing_radius / here.distance_to(vent.center), 1.0)
+    return here + (aside * sine - outward * (1.0 - sine * sine).sqrt()) * passing_radius
   }
 
   goal

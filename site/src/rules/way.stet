@@ -1,7 +1,7 @@
 // Finding a way to a traveler, round the people and the steam in between.
 import graph { Search, Step }
 import math { pi }
-import ./crowd { contact, hair, walk_until_contact }
+import ./contact { hair, touching, walk_until_contact }
 import ./hall
 import ./scene { Bystander, Encounter, Scene }
 import ./steam
@@ -44,7 +44,7 @@ pub fn find(scene: Scene, from: Vector, target: Bystander) -> List<Vector>? {
 
   people = scene.bystanders.filter(other => other.who != target.who)
   for margin in margins {
-    obstacles = people.map(other => Obstacle { center: other.feet, radius: contact + margin })
+    obstacles = people.map(other => Obstacle { center: other.feet, radius: touching + margin })
       + vents.map(vent => Obstacle { center: vent.center, radius: steam.radius + margin })
     bends = shortest(obstacles, from, target.feet) else continue
     if to_avoid.walk([from] + bends + [to]) == arrival { return bends }
