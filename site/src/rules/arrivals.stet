@@ -2,6 +2,7 @@
 import ./crowd { Crowd }
 import ./hall
 import ./shift { Wave }
+import ./strolling
 import ./timetable { Platform }
 import ./vector { Vector }
 import ./walker { Walker }
@@ -21,7 +22,7 @@ pub fn bring_in(edit crowd: Crowd, wave: Wave, platforms: [Platform]) {
   crowd.rng.shuffle(edit lanes)
   for lane in lanes {
     var walker = Walker {
-      position: crowd.quiet_spot(),
+      position: strolling.quiet_spot(edit crowd),
       platform: platforms[lane % platforms.size],
       is_reading: lane >= count - wave.readers,
       plan: :rest(1ms * crowd.rng.between(500, 4000)),

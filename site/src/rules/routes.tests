@@ -1,6 +1,5 @@
 // Helpers for the tests that send travelers along routes.
-import ./vector { Vector }
-import ./walker { Route, Target }
+import ./walker { Target }
 
 pub fn point(x: F64, y: F64) -> Vector { Vector { x, y } }
 

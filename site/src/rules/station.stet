@@ -8,6 +8,8 @@ import ./deal { Deal }
 import ./hall
 import ./loops { Effect }
 import ./luggage { Luggage }
+import ./movement
+import ./routes
 import ./shift { Shift, Wave }
 import ./steam { Vent }
 import ./timetable { Platform, Timetable, last_call }
@@ -53,7 +55,7 @@ pub type Station {
     not is_hidden(walker, @shift, @clock) or @luggage.threads[who] is none
   }
   // Nobody is on a route to someone who has left.
-  claim crowd.follow_only_those_here(@crowd.walkers)
+  claim routes.follow_only_those_here(@crowd.walkers)
   claim 0s <= @nerve <= peek_recovery * most_peeks
 
 // The seed decides all that can be seen, and the deal decides only the bags.
@@ -333,7 +335,7 @@ fn Station.move_crowd_and_steam(edit self, elapsed: Duration) -> List<Collision>
   }
 
   @clock += elapsed
-  collisions = @crowd.advance(elapsed, steam.vents(@shift, @clock))
+  collisions = movement.advance(edit @crowd, elapsed, steam.vents(@shift, @clock))
   for who, walker in @crowd.walkers {
     if is_hidden(walker, @shift, @clock) { @luggage.lose_sight_of(who) }
   }

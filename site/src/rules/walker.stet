@@ -1,4 +1,5 @@
 // One traveler's feet: where they are, and where they're going.
+import ./hall
 import ./timetable { Platform }
 import ./vector { Vector }
 
@@ -7,17 +8,17 @@ pub type Target = spot(Vector) | person(Int)
 // The bends stay where they are, so only the last stretch follows a traveler who moves.
 pub data Route { bends: List<Vector> = [], end: Target }
 
-// A careful walker stops short of anyone in the way, and one who dodges tries to go round.
-pub table Plan     | speed: F64 | is_careful: Bool | dodges: Bool {
-  rest(Duration)   | 0.0        | true             | false
-  enter(Vector)    | 95.0       | true             | true
-  stroll(Vector)   | 30.0       | true             | true
-  drift(Vector)    | 38.0       | false            | false
-  nudged(Route)    | 190.0      | false            | false
-  board            | 105.0      | true             | true
-  make_way(Vector) | 105.0      | true             | false
-  run              | 230.0      | false            | true
-  gone             | 0.0        | true             | false
+// A walker who dodges tries to go round anyone in the way. movement.stet has what each plan does.
+pub table Plan     | speed: F64 | dodges: Bool {
+  rest(Duration)   | 0.0        | false
+  enter(Vector)    | 95.0       | true
+  stroll(Vector)   | 30.0       | true
+  drift(Vector)    | 38.0       | false
+  nudged(Route)    | 190.0      | false
+  board            | 105.0      | true
+  make_way(Vector) | 105.0      | false
+  run              | 230.0      | true
+  gone             | 0.0        | false
 }
 
 pub const apology_time = 900ms
@@ -39,6 +40,9 @@ pub fn Walker.is_leaving(self) -> Bool { @plan is :run | :gone }
 pub fn Walker.is_boarding(self) -> Bool { @plan is :board | :make_way(_) }
 pub fn Walker.is_apologizing(self) -> Bool { @apology_left > 0s }
 pub fn Walker.is_walking(self) -> Bool { @plan.speed > 0.0 and not @is_apologizing() }
+
+pub fn Walker.door(self) -> Vector { hall.door(@platform) }
+pub fn Walker.is_in_doorway(self) -> Bool { hall.is_in_doorway(@position, @platform) }
 
 pub fn Walker.is_following(self, other: Int) -> Bool {
   @plan is :nudged(route) and route.end == :person(other)

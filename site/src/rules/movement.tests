@@ -1,6 +1,7 @@
 import random
 import ./routes { straight }
-import ./walker { Plan }
+import ./vector { Vector }
+import ./walker { Plan, Walker }
 
 fn at(x: F64, y: F64, plan: Plan = :rest(1h)) -> Walker {
   Walker { position: Vector { x, y }, platform: :one, plan }
@@ -11,7 +12,9 @@ fn crowd_of(take walkers: List<Walker>) -> Crowd { Crowd { walkers, rng: random.
 fn run_for(edit crowd: Crowd, time: Duration) -> List<(Int, Int)> {
   var pairs = List<(Int, Int)>()
   for _ in 0..time / 20ms {
-    for collision in crowd.advance(20ms, []) { pairs.push((collision.mover, collision.other)) }
+    for collision in advance(edit crowd, 20ms, []) {
+      pairs.push((collision.mover, collision.other))
+    }
   }
 
   pairs
@@ -52,7 +55,7 @@ test "someone who has gone through their door can't be hit" {
 test "nobody overlaps another, and only those who are about to can collide" (seed: u16) {
   var crowd = Crowd { rng: random.new(seed) }
   for who in 0..4 {
-    position = crowd.quiet_spot()
+    position = strolling.quiet_spot(edit crowd)
     crowd.walkers.push(Walker {
       position,
       platform: :two,
