@@ -1,6 +1,6 @@
 // Going to a train: carefully with one's own bag, or at a run once the whistle has blown.
 import ./crowd { Crowd, Step }
-import ./escape
+import ./escape { WayOut }
 import ./hall
 import ./routes { follow_only_those_here }
 import ./steam { Vent }
@@ -20,20 +20,20 @@ pub spec fn keeps_boarders_out(before: [Walker], after: [Walker], vents: [Vent])
     })
 }
 
-// Leaving the steam comes first, even partway through making way for someone.
+// A clear way out of the steam comes first, even partway through making way for someone.
 pub fn walk(edit crowd: Crowd, who: Int, stride: F64, vents: [Vent]) {
-  if way_out(crowd, who, vents) is some(exit) {
-    walk_out(edit crowd, who, exit, stride)
-  } else if crowd.walkers[who].plan is :make_way(spot) {
-    strolling.walk(edit crowd, who, spot, stride, vents)
-  } else {
-    goal = steam.detour(crowd.walkers[who].position, crowd.walkers[who].door(), vents)
-    head_for(edit crowd, who, goal, stride, vents)
+  (here, door) = (crowd.walkers[who].position, crowd.walkers[who].door())
+  match way_out(crowd, who, vents) {
+    some(:clear(exit)) => walk_out(edit crowd, who, exit, stride)
+    _ if crowd.walkers[who].plan is :make_way(spot) =>
+      strolling.walk(edit crowd, who, spot, stride, vents)
+    some(:hemmed_in(outward)) => head_for(edit crowd, who, outward, stride, vents)
+    none => head_for(edit crowd, who, steam.detour(here, door, vents), stride, vents)
   }
 }
 
-// Where someone can get straight out of the steam that's around them.
-fn way_out(crowd: Crowd, who: Int, vents: [Vent]) -> Vector? {
+// This is none for someone who isn't in the steam.
+fn way_out(crowd: Crowd, who: Int, vents: [Vent]) -> WayOut? {
   here = crowd.walkers[who].position
   vent = try vents.first_where(vent => vent.threatens(here))
   var people = List<Vector>()
@@ -41,7 +41,7 @@ fn way_out(crowd: Crowd, who: Int, vents: [Vent]) -> Vector? {
     if other != who and walker.is_here() { people.push(walker.position) }
   }
 
-  escape.exit(here, vent, people)
+  escape.way_out(here, crowd.walkers[who].door(), vent, people)
 }
 
 // The way is clear, and there may be no time to dodge or to keep a polite distance.

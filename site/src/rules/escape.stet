@@ -1,4 +1,4 @@
-// The shortest straight way out of the steam that touches nobody.
+// How someone who's going to their train gets out of the steam that's around them.
 import ./contact { touching, walk_until_contact }
 import ./steam { Vent }
 import ./vector { Vector }
@@ -6,11 +6,25 @@ import ./vector { Vector }
 // A way keeps this much to spare, so that rounding can't leave it in the steam or touching someone.
 const spare = 0.01
 
+// A way ends this far from the vent, and passes people no nearer than `brushing`.
 const rim = steam.radius + spare
 const brushing = touching + spare
 
-// Where that way reaches the rim, or none if the walker is hemmed in. No cloud reaches a wall.
-pub fn exit(here: Vector, vent: Vent, people: [Vector]) -> Vector? {
+// From anywhere in a cloud, a point this far outward is well clear of it.
+const well_out = steam.radius + 20.0
+
+// `clear` is the end of the shortest straight way out that touches nobody. Someone who has no such
+// way is `hemmed_in`, and can only shuffle toward that point and hope that a gap opens.
+pub type WayOut = clear(exit: Vector) | hemmed_in(toward: Vector)
+
+pub fn way_out(here: Vector, door: Vector, vent: Vent, people: [Vector]) -> WayOut {
+  if nearest_exit(here, vent, people) is some(exit) { return :clear(exit) }
+  outward = if here == vent.center { door - here } else { here - vent.center }
+  :hemmed_in(here + outward.unit() * well_out)
+}
+
+// No cloud reaches a wall, so any point of the rim is on the floor.
+fn nearest_exit(here: Vector, vent: Vent, people: [Vector]) -> Vector? {
   // A way is longer the more it turns from straight out, so the best is that or brushes by someone.
   outward = if here == vent.center { Vector { y: -1.0 } } else { here - vent.center }
   directions = [outward] + people.flat_map(feet => brushing_by(feet, here, vent))

@@ -47,17 +47,16 @@ pub fn is_in_steam(point: Vector, vents: [Vent]) -> Bool {
   vents.any(vent => vent.threatens(point))
 }
 
-// Where to head for now, so as to leave any steam by the shortest way and then go round it.
+// Where to head for now, so as to go round the steam. This is for someone who's outside it, and
+// escape.stet is for someone who's in it.
 pub fn detour(here: Vector, goal: Vector, vents: [Vent]) -> Vector {
   for vent in vents {
     if vent.pressure == :quiet { continue }
-    outward = (if here == vent.center { goal - here } else { here - vent.center }).unit()
-    if vent.threatens(here) { return here + outward * passing_radius }
-
     nearest = vent.center.nearest_between(here, goal)
     if nearest == here or nearest.distance_to(vent.center) >= passing_radius { continue }
 
     // This is the tangent on the goal's side.
+    outward = (here - vent.center).unit()
     aside = outward.turned() * (if outward.turned().dot(goal - here) >= 0.0 { 1.0 } else { -1.0 })
     sine = min(passing_radius / here.distance_to(vent.center), 1.0)
     return here + (aside * sine - outward * (1.0 - sine * sine).sqrt()) * passing_radius
