@@ -1,7 +1,8 @@
 import ./aim
 import ./demo
+import ./helpers { bumps }
 import ./shift { Shift }
-import ./station { Event, Part, acted, bumps }
+import ./station { Event, Part, pose }
 
 test "the advice follows a thread until it closes, and then splits the loop" {
   var station = Station(:dawn, 1, :in_order)
@@ -59,7 +60,7 @@ fn follow(edit station: Station) -> List<Event> {
 }
 
 test "a red name is handed their bag, with four peeks or none, and goes to the train" {
-  var station = acted([ada, bruno], 15s, peeks: each(4, 0))
+  var station = pose([ada, bruno], two_leaves_in: 15s, peeks: each(4, 0))
   expect for_station(station) == :hand_over(0, 1)
   expect follow(edit station) == [:bump(0, 1, :splits, [1])]
   expect station.threads() == [none, 1] and for_station(station) == :peek(0)
@@ -68,7 +69,7 @@ test "a red name is handed their bag, with four peeks or none, and goes to the t
 }
 
 test "a peek comes before a handover until just when the owner's name turns red" {
-  var station = acted([ada, bruno], 25s, peeks: each(4, 0))
+  var station = pose([ada, bruno], two_leaves_in: 25s, peeks: each(4, 0))
   expect for_station(station) == :peek(1)
   _ = station.advance(4999ms)
   expect for_station(station) == :peek(1) and not station.is_urgent(1)
@@ -77,20 +78,23 @@ test "a peek comes before a handover until just when the owner's name turns red"
 }
 
 test "a holder's red name doesn't bring a handover forward" {
-  expect for_station(acted([Part { ..ada, platform: :three }, bruno], 25s)) == :peek(1)
+  expect for_station(
+    pose([Part { ..ada, platform: :three }, bruno], two_leaves_in: 25s, three_leaves_in: 9s)
+  ) == :peek(1)
 }
 
 test "of two handovers, the owner who leaves first is named, or else the first in the alphabet" {
   cleo = Part { at: (100.0, 550.0), holds: 3, is_read: true, platform: :one }
   dev = Part { at: (850.0, 550.0), holds: 2, platform: :three }
-  expect for_station(acted([ada, bruno, cleo, dev], 18s)) == :hand_over(2, 3)
-  expect for_station(acted([ada, bruno, cleo, Part { ..dev, platform: :two }], 9s))
+  expect for_station(pose([ada, bruno, cleo, dev], two_leaves_in: 18s, three_leaves_in: 9s))
+    == :hand_over(2, 3)
+  expect for_station(pose([ada, bruno, cleo, Part { ..dev, platform: :two }], two_leaves_in: 9s))
     == :hand_over(0, 1)
 }
 
 test "with no tag left to peek at, a handover is offered whatever the color of the name" {
   cleo = Part { at: none, holds: 0 }
-  var station = acted([ada, Part { ..bruno, holds: 2, is_read: true }, cleo], 50s)
+  var station = pose([ada, Part { ..bruno, holds: 2, is_read: true }, cleo], two_leaves_in: 50s)
   expect for_station(station) == :hand_over(0, 1)
   expect follow(edit station) == [:bump(0, 1, :splits, [1])]
   expect for_station(station) == :wait
@@ -99,7 +103,11 @@ test "with no tag left to peek at, a handover is offered whatever the color of t
 test "the unread tag of someone who's running doesn't hold back a handover" {
   cleo = Part { at: (100.0, 550.0), holds: 2, platform: :three }
   dev = Part { at: none, holds: 0 }
-  var station = acted([ada, Part { ..bruno, holds: 3, is_read: true }, cleo, dev], 50s)
+  var station = pose(
+    [ada, Part { ..bruno, holds: 3, is_read: true }, cleo, dev],
+    two_leaves_in: 50s,
+    three_leaves_in: 9s,
+  )
   _ = station.advance(8.98s)
   expect for_station(station) == :peek(2)
   _ = station.advance(20ms)
@@ -115,7 +123,7 @@ test "a handover goes as soon as steam covers either of the two, or either's whi
     ([Part { ..ada, platform: :three }, bruno], 9s, Advice.peek(1)),
   )
 
-  var station = acted(parts, 15s)
+  var station = pose(parts, two_leaves_in: 15s, three_leaves_in: 9s)
   _ = station.advance(lasts - 1ms)
   expect for_station(station) == :hand_over(0, 1)
   _ = station.advance(1ms)
@@ -126,7 +134,7 @@ test "a handover goes as soon as steam covers either of the two, or either's whi
 const between = Part { at: (480.0, 240.0), holds: 2 }
 
 test "a handover's way bends round someone in between" {
-  var station = acted([ada, bruno, between], 15s)
+  var station = pose([ada, bruno, between], two_leaves_in: 15s)
   expect not aim.without_drawing(station, 0, :person(1)).route.bends.is_empty()
   expect follow(edit station) == [:bump(0, 1, :splits, [1])]
 }
@@ -137,15 +145,15 @@ test "with six round the owner, it's still the handover, and the one in between 
     Part { at: (680.0 + 60.0 * angle.cos(), 240.0 + 60.0 * angle.sin()), holds: 3 + i }
   })
 
-  station = acted([ada, bruno, between] + ring, 15s)
+  station = pose([ada, bruno, between] + ring, two_leaves_in: 15s)
   expect for_station(station) == :hand_over(0, 1)
   way = aim.without_drawing(station, 0, :person(1))
   expect way.has_no_way and aim.forecast(station, 0, way.route).meeting == :blocked(2)
 }
 
 test "a handover is the same whoever's bag the owner holds" {
-  one = acted([ada, bruno, between], 15s)
-  other = acted([ada, Part { ..bruno, holds: 2 }, Part { ..between, holds: 0 }], 15s)
+  one = pose([ada, bruno, between], two_leaves_in: 15s)
+  other = pose([ada, Part { ..bruno, holds: 2 }, Part { ..between, holds: 0 }], two_leaves_in: 15s)
   expect for_station(one) == :hand_over(0, 1) and for_station(other) == :hand_over(0, 1)
   expect aim.without_drawing(one, 0, :person(1)) == aim.without_drawing(other, 0, :person(1))
 }
@@ -153,7 +161,7 @@ test "a handover is the same whoever's bag the owner holds" {
 test "a known loop is split before a handover, however much later it departs" {
   cleo = Part { at: (100.0, 550.0), holds: 3, is_read: true, platform: :one }
   dev = Part { at: (400.0, 550.0), holds: 2, is_read: true, platform: :one }
-  var station = acted([ada, bruno, cleo, dev], 15s)
+  var station = pose([ada, bruno, cleo, dev], two_leaves_in: 15s)
   expect for_station(station) == :bump(3, 2, 2)
   expect follow(edit station) == [:bump(3, 2, :splits, [3, 2])]
   expect for_station(station) == :hand_over(0, 1)
@@ -162,11 +170,12 @@ test "a known loop is split before a handover, however much later it departs" {
 test "a known loop that it's too late to split doesn't hold back a handover" {
   cleo = Part { at: (100.0, 550.0), holds: 3, is_read: true, platform: :three }
   dev = Part { at: none, holds: 2, is_read: true }
-  expect for_station(acted([ada, bruno, cleo, dev], 15s)) == :hand_over(0, 1)
+  station = pose([ada, bruno, cleo, dev], two_leaves_in: 15s, three_leaves_in: 9s)
+  expect for_station(station) == :hand_over(0, 1)
 }
 
 test "the first screen's porter peeks where the hint would offer a handover" {
-  var station = acted([ada, bruno], 15s)
+  var station = pose([ada, bruno], two_leaves_in: 15s)
   demo.take_turn(edit station)
   expect station.threads() == [1, 0] and station.walker(0).plan is :rest(_)
 }

@@ -1,6 +1,6 @@
 import random
-import ./routes { point, straight, via }
-import ./station { Part, acted, bumps, set_plan, staged }
+import ./helpers { bumps, first_bumped, point, row, scattered, spot_on, straight, via }
+import ./station { Part, pose, set_plan, tags_read }
 
 test "a forecast names whoever would be hit" {
   var station = Station(:dawn, 1, :in_order)
@@ -13,14 +13,12 @@ test "a forecast names whoever would be hit" {
   expect forecast(station, 0, straight(:person(1))).meeting == :bump(1, :splits)
 }
 
-pub const row: List<(F64, F64)> = [(280.0, 260.0), (480.0, 260.0), (680.0, 260.0)]
-
 fn over_bruno() -> Route {
   via([(380.0, 170.0), (480.0, 160.0), (580.0, 170.0)], :person(2))
 }
 
 test "a straight route meets whoever is in the middle, and one that bends passes them" {
-  var station = staged(row)
+  var station = pose(tags_read(row))
   expect forecast(station, 0, straight(:person(2))).meeting == :blocked(1)
   expect forecast(station, 0, over_bruno()).meeting == :bump(2, :splits)
   station.nudge(0, over_bruno())
@@ -29,7 +27,7 @@ test "a straight route meets whoever is in the middle, and one that bends passes
 }
 
 test "a route is walked at 190 a second however often it bends, and ends just at its spot" {
-  var station = staged([(100.0, 200.0)])
+  var station = pose(tags_read([(100.0, 200.0)]))
   stairs = List.filled_by(380, i => (101.0 + F64(i / 2), 200.0 + F64((i + 1) / 2)))
   station.nudge(0, via(stairs, :spot(point(290.0, 400.0))))
   _ = station.advance(1s)
@@ -39,7 +37,7 @@ test "a route is walked at 190 a second however often it bends, and ends just at
 }
 
 test "only the last stretch follows a traveler who moves" {
-  var station = staged(row)
+  var station = pose(tags_read(row))
   station.nudge(0, over_bruno())
   station.nudge(2, straight(:spot(point(800.0, 260.0))))
   _ = station.advance(1s)
@@ -50,7 +48,7 @@ test "only the last stretch follows a traveler who moves" {
 }
 
 test "a reader who drifts across a route ends it" {
-  var station = staged(row + [(480.0, 150.0)])
+  var station = pose(tags_read(row + [(480.0, 150.0)]))
   station.nudge(0, over_bruno())
   set_plan(edit station, 3, :drift(point(300.0, 200.0)))
   expect bumps(station.advance(1s)) is [:bump(a, b, _, _)] and [a, b].sorted() == [0, 3]
@@ -58,7 +56,7 @@ test "a reader who drifts across a route ends it" {
 }
 
 test "a whistle ends a route, and a new nudge replaces one" {
-  var station = staged(row)
+  var station = pose(tags_read(row))
   _ = station.advance(39s)
   station.nudge(0, over_bruno())
   _ = station.advance(100ms)
@@ -84,14 +82,14 @@ fn see_bruno_go(edit station: Station, frame: Duration) {
 }
 
 test "a route to a traveler ends when their train takes them, and not while they run" {
-  var station = acted(
+  var station = pose(
     [
       Part { at: (880.0, 560.0), holds: 1, is_read: true, platform: :four },
       Part { at: (360.0, 260.0), holds: 0, is_read: true },
       Part { at: (440.0, 215.0), holds: 3, is_read: true, platform: :four },
       Part { at: (100.0, 560.0), holds: 2, is_read: true, platform: :four },
     ],
-    1s,
+    two_leaves_in: 1s,
   )
 
   see_bruno_go(edit station, each(20ms, 16_667us))
@@ -100,13 +98,13 @@ test "a route to a traveler ends when their train takes them, and not while they
 }
 
 test "a route to a traveler ends when they board early with their own bag" {
-  var station = acted(
+  var station = pose(
     [
       Part { at: (880.0, 560.0), holds: 2 },
       Part { at: (360.0, 260.0), holds: 1, is_read: true },
       Part { at: none, holds: 0 },
     ],
-    1m,
+    two_leaves_in: 1m,
   )
 
   see_bruno_go(edit station, each(20ms, 16_667us))
@@ -114,13 +112,13 @@ test "a route to a traveler ends when they board early with their own bag" {
 }
 
 test "two routes to one traveler both end in the step that takes him through his door" {
-  var station = acted(
+  var station = pose(
     [
       Part { at: (880.0, 560.0), holds: 2 },
       Part { at: (360.0, 260.0), holds: 1, is_read: true },
       Part { at: (60.0, 560.0), holds: 0 },
     ],
-    1m,
+    two_leaves_in: 1m,
   )
 
   for who in [0, 2] {
@@ -138,7 +136,7 @@ test "two routes to one traveler both end in the step that takes him through his
 }
 
 test "a route that's given during an apology starts from where it was drawn" {
-  var station = staged([(400.0, 260.0), (442.0, 260.0), (345.0, 180.0)])
+  var station = pose(tags_read([(400.0, 260.0), (442.0, 260.0), (345.0, 180.0)]))
   station.nudge(0, straight(:person(1)))
   expect bumps(station.advance(20ms)).size == 1
 
@@ -149,39 +147,13 @@ test "a route that's given during an apology starts from where it was drawn" {
   expect station.advance(2s).is_empty() and station.seen_at(0) == point(386.0, 150.0)
 }
 
-// Whom Ada first bumps on this route, if anyone, when the clock goes in steps this long.
-pub fn first_bumped(take station: Station, route: Route, frame: Duration) -> Int? {
-  station.nudge(0, route)
-  while station.walker(0).plan is :nudged(_) {
-    if bumps(station.advance(frame)) is [:bump(_, other, _, _), ..] { return other }
-  }
-
-  none
-}
-
-// Spots for up to `count` travelers. On a coarse grid, many a line just touches someone.
-pub fn scattered(edit rng: random.Rng, count: Int, grid: Int) -> List<(F64, F64)> {
-  var spots = List<(F64, F64)>()
-  for _ in 0..count {
-    (x, y) = spot_on(edit rng, grid)
-    if spots.all(other => (other.0 - x).hypot(other.1 - y) >= 40.0) { spots.push((x, y)) }
-  }
-
-  spots
-}
-
-// Some of these are just below the floor, where new passengers come into sight.
-fn spot_on(edit rng: random.Rng, grid: Int) -> (F64, F64) {
-  (F64(400 + grid * rng.below(400 / grid)), F64(620 - grid * rng.below(240 / grid)))
-}
-
 test "if everyone else stands still, any route first meets just whom the forecast named" (
   seed: u16,
 ) {
   var rng = random.new(seed)
   for grid in [1, 10, 20, 40] {
     spots = scattered(edit rng, rng.between(2, 7), grid)
-    station = staged(spots)
+    station = pose(tags_read(spots))
     stops = List.filled_by(rng.between(1, 5), _ => spot_on(edit rng, grid))
     other = rng.below(spots.size)
     end: Target = if other == 0 { :spot(point(stops[0].0, stops[0].1)) } else { :person(other) }
@@ -197,7 +169,7 @@ test "if everyone else stands still, any route first meets just whom the forecas
 
 test "a forecast warns of steam that's hissing or billowing, if the route gets there first" {
   for (clock, is_steaming) in [(1.9s, false), (2s, true), (9.9s, true), (10s, false)] {
-    station = staged([(100.0, 410.0), (100.0, 250.0), (450.0, 410.0)], clock: clock)
+    station = pose(tags_read([(100.0, 410.0), (100.0, 250.0), (450.0, 410.0)]), clock: clock)
     through = forecast(station, 0, straight(:person(2)))
     expect through.meeting == :bump(2, :splits) and (through.steam is not none) == is_steaming
     expect forecast(station, 0, via([(100.0, 280.0), (270.0, 410.0)], :person(2)))
@@ -212,17 +184,18 @@ test "a forecast warns of steam that's hissing or billowing, if the route gets t
 }
 
 test "a bump at the edge of hissing steam has no warning if the walker stays outside" {
-  station = staged([(100.0, 410.0), (each(210.0, 220.0), 410.0)], clock: 3s)
+  station = pose(tags_read([(100.0, 410.0), (each(210.0, 220.0), 410.0)]), clock: 3s)
   warning = forecast(station, 0, straight(:person(1))).steam
   expect (warning is none) == (station.seen_at(1).x == 210.0)
 }
 
 test "a route through a cloud names nobody in it, and takes the walker's thread" {
-  var station = staged([(100.0, 410.0), each((270.0, 340.0), (300.0, 480.0))], clock: 6s)
+  var station = pose(tags_read([(100.0, 410.0), each((270.0, 340.0), (300.0, 480.0))]), clock: 6s)
   beyond = via([(270.0, 420.0)], :spot(point(450.0, 410.0)))
   warning = Forecast { meeting: :clear, steam: station.vents()[0] }
   expect forecast(station, 0, beyond) == warning
-  expect forecast(staged([(100.0, 410.0), (270.0, 420.0)], clock: 6s), 0, beyond) == warning
+  expect forecast(pose(tags_read([(100.0, 410.0), (270.0, 420.0)]), clock: 6s), 0, beyond)
+    == warning
 
   station.nudge(0, beyond)
   expect station.threads()[0] == 2 and station.advance(2s).is_empty()
@@ -231,7 +204,7 @@ test "a route through a cloud names nobody in it, and takes the walker's thread"
 
 // Where Ada is seen to walk after Bruno, whom the steam covers as she sets off.
 fn chase(bruno: (F64, F64)) -> List<List<Vector>> {
-  var station = staged([(600.0, 410.0), bruno], clock: 5.99s), seen = List<List<Vector>>()
+  var station = pose(tags_read([(600.0, 410.0), bruno]), clock: 5.99s), seen = List<List<Vector>>()
   station.nudge(0, straight(:person(1)))
   while station.advance(20ms).is_empty() {
     if station.is_in_sight(0) and station.walker(0).plan is :nudged(route) {

@@ -1,5 +1,5 @@
 import random
-import ./routes { straight }
+import ./helpers { straight }
 import ./vector { Vector }
 import ./walker { Plan, Walker }
 

@@ -1,8 +1,8 @@
 import math { pi }
 import random
-import ./aim { first_bumped, forecast, line_of, row, scattered }
-import ./routes { point, straight, via }
-import ./station { Station, bumps, staged }
+import ./aim { forecast, line_of }
+import ./helpers { bumps, first_bumped, point, row, scattered, straight, via }
+import ./station { Station, pose, tags_read }
 import ./walker { Route, Target }
 
 fn trace_out(station: Station, hand: [Vector]) -> Sketch {
@@ -48,7 +48,7 @@ fn length(line: [Vector]) -> F64 {
 }
 
 test "a straight drag meets the one in the middle, and an arc passes them" {
-  var station = staged(row)
+  var station = pose(tags_read(row))
   direct = drawn(station, strokes([(280.0, 238.0), (680.0, 238.0)], each(3.0, 400.0)))
   expect direct == straight(:person(2)) and forecast(station, 0, direct).meeting == :blocked(1)
   var blocked = copy station
@@ -69,7 +69,7 @@ test "a straight drag meets the one in the middle, and an arc passes them" {
 }
 
 test "dragging back rubs the line out, at any speed, a little to one side or through someone" {
-  station = staged([(200.0, 260.0), (each(440.0, 800.0), 260.0)])
+  station = pose(tags_read([(200.0, 260.0), (each(440.0, 800.0), 260.0)]))
   (stride, aside) = (each(1.0, 7.0, 40.0, 300.0), each(0.0, 15.0))
   hand = strokes(
     [(200.0, 260.0), (500.0, 260.0), (500.0, 260.0 + aside), (350.0, 260.0 + aside)],
@@ -79,7 +79,7 @@ test "dragging back rubs the line out, at any speed, a little to one side or thr
 }
 
 test "rubbing out goes back round a corner, and drawing can start again from there" {
-  station = staged([(200.0, 260.0)])
+  station = pose(tags_read([(200.0, 260.0)]))
   out: List<(F64, F64)> = [(200.0, 260.0), (500.0, 260.0), (500.0, 500.0)]
   hand = strokes(out + [(500.0, 260.0), (350.0, 260.0), (350.0, 450.0)], each(2.0, 25.0, 300.0))
   expect drawn(station, hand) is Route { bends: [corner], .. }
@@ -87,7 +87,7 @@ test "rubbing out goes back round a corner, and drawing can start again from the
 }
 
 test "a line that crosses itself, or turns back beside itself, isn't rubbed out" {
-  station = staged([(200.0, 260.0)])
+  station = pose(tags_read([(200.0, 260.0)]))
   turns: List<(F64, F64)> = if each(true, false) {
     [(500.0, 360.0), (400.0, 360.0), (400.0, 160.0)]
   } else {
@@ -99,7 +99,7 @@ test "a line that crosses itself, or turns back beside itself, isn't rubbed out"
 }
 
 test "a sharp turn is kept, though it heads back toward the walker" {
-  station = staged([(200.0, 260.0)])
+  station = pose(tags_read([(200.0, 260.0)]))
   (press_y, angle) = (each(211.0, 260.0), each(30.0, 45.0, 70.0) * pi / 180.0)
   end = (800.0 - 350.0 * angle.cos(), 240.0 + 350.0 * angle.sin())
   hand = strokes([(200.0, press_y), (800.0, 240.0), end], each(1.0, 7.0, 25.0, 60.0))
@@ -123,7 +123,7 @@ fn any_drag(edit rng: random.Rng, stride: F64) -> (Station, List<Vector>) {
     else => {}
   }
 
-  (staged(spots), strokes(corners, stride))
+  (pose(tags_read(spots)), strokes(corners, stride))
 }
 
 // How far Ada is sent if the pointer is let go at its last point, as a spot.
@@ -165,13 +165,16 @@ test "so does retracing the stroke" (seed: u16) {
 test "a shaky hand draws a straight line" (seed: u16) {
   var rng = random.new(seed)
   hand = strokes([(200.0, 260.0), (600.0, 330.0)], 2.0 + 20.0 * rng.float())
-  expect drawn(staged([(200.0, 280.0)]), shaken(hand, 4.0, edit rng)).bends.is_empty()
+  expect drawn(pose(tags_read([(200.0, 280.0)])), shaken(hand, 4.0, edit rng)).bends.is_empty()
 }
 
 test "a swerve that's no larger than a wobble is kept if it misses someone, or the steam" {
   swerve = strokes([(100.0, 319.0), (270.0, 311.0), (450.0, 319.0)], 5.0)
-  expect drawn(staged([(100.0, 319.0)]), swerve).bends.is_empty()
-  for station in [staged([(100.0, 319.0), (270.0, 355.0)]), staged([(100.0, 319.0)], clock: 3s)] {
+  expect drawn(pose(tags_read([(100.0, 319.0)])), swerve).bends.is_empty()
+  for station in [
+    pose(tags_read([(100.0, 319.0), (270.0, 355.0)])),
+    pose(tags_read([(100.0, 319.0)]), clock: 3s),
+  ] {
     expect forecast(station, 0, drawn(station, swerve))
       == aim.Forecast { meeting: :clear, steam: none }
   }
@@ -199,7 +202,7 @@ test "however closely a clear line brushes past people, its route hits none of t
     }
   }
 
-  station = staged(spots)
+  station = pose(tags_read(spots))
   end: Target = if has_target { :person(1) } else { :spot(last) }
   route = aim.as_drawn(station, 0, trace_out(station, hand), end).route
   expect first_bumped(station, route, 20ms) == if has_target { some(1) } else { none }
@@ -207,22 +210,23 @@ test "however closely a clear line brushes past people, its route hits none of t
 
 test "a route starts from where the traveler now stands, and doesn't go back for the line" {
   hand = strokes([(200.0, 240.0), (280.0, 240.0), (380.0, 340.0), (380.0, 500.0)], 100.0)
-  line = trace_out(staged([(200.0, 260.0)]), hand)
+  line = trace_out(pose(tags_read([(200.0, 260.0)])), hand)
   end = Target.spot(point(380.0, 500.0))
-  expect aim.as_drawn(staged([(320.0, 290.0)]), 0, line, end).route == via([(380.0, 340.0)], end)
-  expect aim.as_drawn(staged([(100.0, 260.0)]), 0, line, end).route
+  expect aim.as_drawn(pose(tags_read([(320.0, 290.0)])), 0, line, end).route
+    == via([(380.0, 340.0)], end)
+  expect aim.as_drawn(pose(tags_read([(100.0, 260.0)])), 0, line, end).route
     == via([(280.0, 240.0), (380.0, 340.0)], end)
 }
 
 test "whatever strays off the floor is pulled onto it" {
-  station = staged([(200.0, 260.0)])
+  station = pose(tags_read([(200.0, 260.0)]))
   hand = strokes([(200.0, 260.0), (200.0, -50.0), (1200.0, -50.0), (1200.0, 900.0)], 2000.0)
   expect drawn(station, hand) == via([(200.0, 150.0), (915.0, 150.0)], :spot(point(915.0, 580.0)))
 }
 
 test "a minute of scribbling keeps few points, and the forecast still holds" {
   set_time_limit(120s)
-  station = staged(row + [(480.0, 480.0)])
+  station = pose(tags_read(row + [(480.0, 480.0)]))
   hand = List.filled_by(3600, i => {
     point(
       480.0 + 440.0 * (F64(i) * 0.07 - 0.47).sin(),

@@ -2,11 +2,10 @@ import math { pi }
 import ./advice
 import ./aim
 import ./demo
-import ./routes { straight }
+import ./helpers { bumps, spaced_out, straight }
 import ./tangle
-import ./walker { Plan }
 
-pub fn bumps(events: [Event]) -> List<Event> { events.filter(event => event is :bump(..)) }
+expect pose(tags_read([(100.0, 200.0), (300.0, 200.0), (500.0, 200.0)])).threads() == [2, 3, 0, 1]
 
 test "everyone starts with the wrong bag, and nothing is known" {
   station = Station(each(Shift.all), 1, each(:in_order, :shuffled(1)))
@@ -69,90 +68,8 @@ test "a shift that's left alone ends soon after its last train, with one bag eac
   expect station.unpacked().sorted() == List.filled_by(shift.headcount(), who => Int(who))
 }
 
-// Stands everyone still along the back wall, except for those who are given spots of their own.
-fn posed(shift: Shift, spots: [(F64, F64)]) -> Station {
-  var station = Station(shift, 1, :in_order)
-  for who in 0..station.crowd.walkers.size {
-    (x, y) = spots.get(who) else (90.0 * F64(who), 200.0)
-    station.crowd.walkers[who].position = Vector { x, y }
-    station.crowd.walkers[who].plan = :rest(1h)
-  }
-
-  station
-}
-
-// Ada, Bruno, Cleo and so on stand still at these spots, and nobody else is here or due. Ada and
-// Cleo have each other's bags, and every tag in sight has been read. Cleo's train leaves in 35
-// seconds, and the others' from (360, 150) in 40. The vent at (270, 410) hisses when the clock
-// reaches 2 seconds, and billows from 6 to 10.
-pub fn staged(spots: [(F64, F64)], clock: Duration = 0s) -> Station {
-  // Those who have no spot have gone, and are there only to own the others' bags.
-  count = max(spots.size, 4)
-  var luggage = Luggage(:in_order), walkers = List<Walker>()
-  luggage.admit([count])
-  for (a, b) in [(0, 1), (2, count - 1), (1, count - 1)] { luggage.bump(a, b) }
-  for who in 0..count {
-    walkers.push(match spots.get(who) {
-      some((x, y)) => Walker { position: Vector { x, y }, platform: :two, plan: :rest(1h) }
-      none => Walker { position: hall.top_left, platform: :two, plan: :gone }
-    })
-
-    if who == 2 { walkers[who].platform = :three }
-    if not is_hidden(walkers[who], :noon, clock) { luggage.peek(who) }
-  }
-
-  Station {
-    shift: :noon,
-    cast: Character.all,
-    crowd: Crowd { walkers, rng: random.new(1) },
-    timetable: Timetable([40s, 40s, 35s, 40s]),
-    clock,
-    waves_due: [],
-    luggage,
-  }
-}
-
-expect staged([(100.0, 200.0), (300.0, 200.0), (500.0, 200.0)]).threads() == [2, 3, 0, 1]
-
-// One traveler in a scene, who has left if they have no spot. `holds` is the owner of their bag.
-pub data Part { at: (F64, F64)?, holds: Int, is_read: Bool = false, platform: Platform = :two }
-
-// Ada, Bruno, Cleo and so on stand still in these parts, and the vents are as in `staged`. Platform
-// 2's train leaves when given, 3's in 9 seconds and the others in two minutes.
-pub fn acted(parts: [Part], time_left: Duration, peeks: Int = most_peeks) -> Station {
-  var luggage = Luggage(:in_order), walkers = List<Walker>()
-  luggage.admit([parts.size])
-  for who, part in parts {
-    for other in who + 1..parts.size {
-      if luggage.unpack(other) == part.holds { luggage.bump(who, other) }
-    }
-
-    expect luggage.unpack(who) == part.holds
-    if part.is_read { luggage.peek(who) }
-    walkers.push(match part.at {
-      some((x, y)) => Walker { position: Vector { x, y }, platform: part.platform, plan: :rest(1h) }
-      none => Walker { position: hall.top_left, platform: part.platform, plan: :gone }
-    })
-  }
-
-  Station {
-    shift: :noon,
-    cast: Character.all,
-    crowd: Crowd { walkers, rng: random.new(1) },
-    timetable: Timetable([2m, time_left, 9s, 2m]),
-    waves_due: [],
-    luggage,
-    nerve: peek_recovery * peeks,
-  }
-}
-
-// Gives someone a plan that the player couldn't.
-pub fn set_plan(edit station: Station, who: Int, plan: Plan) {
-  station.crowd.walkers[who].plan = plan
-}
-
 test "steam takes a thread, and it doesn't come back when the steam clears" {
-  var station = posed(:noon, [(270.0, 500.0), (370.0, 410.0)])
+  var station = pose(tags_unread([(270.0, 500.0), (370.0, 410.0)]))
   expect station.peek(0) and station.peek(1)
   _ = station.advance(5.9s)
   expect station.threads()[0] == 1
@@ -167,7 +84,7 @@ test "steam takes a thread, and it doesn't come back when the steam clears" {
 }
 
 test "a bump in the steam swaps bags like any other, but the player only hears it" {
-  var station = posed(:noon, [(200.0, 410.0), (340.0, 410.0)])
+  var station = pose(tags_unread([(200.0, 410.0), (340.0, 410.0)]))
   _ = station.advance(5.9s)
   _ = station.peek(0)
   station.nudge(0, straight(:person(1)))
@@ -177,7 +94,7 @@ test "a bump in the steam swaps bags like any other, but the player only hears i
 }
 
 test "no thread survives a bump that's only heard, even one just as the steam rises" {
-  var station = posed(:noon, [(270.0, 500.0), (270.0, 543.0)])
+  var station = pose(tags_unread([(270.0, 500.0), (270.0, 543.0)]))
   expect station.peek(0)
   if each(false, true) { expect station.peek(1) }
   _ = station.advance(5.98s)
@@ -187,7 +104,7 @@ test "no thread survives a bump that's only heard, even one just as the steam ri
 }
 
 test "a thread doesn't pass through the steam by two bumps at once" {
-  var station = posed(:noon, [(270.0, 500.0), (240.0, 530.0), (300.0, 530.0)])
+  var station = pose(tags_unread([(270.0, 500.0), (240.0, 530.0), (300.0, 530.0)]))
   expect station.peek(1)
   _ = station.advance(7s)
   for who in [1, 2] {
@@ -214,15 +131,15 @@ test "a new passenger can't be peeked at, nudged or aimed at until they're in th
 }
 
 test "a bump with someone in the street is only heard, and takes the thread" {
-  var station = posed(:dawn, [(480.0, 610.0), (480.0, 652.0)])
+  var station = pose(tags_unread([(480.0, 610.0), (480.0, 652.0)]))
   expect station.peek(0)
-  station.crowd.walkers[1].plan = :drift(Vector { x: 480.0, y: 400.0 })
+  set_plan(edit station, 1, :drift(Vector { x: 480.0, y: 400.0 }))
   expect station.advance(1s) == [:muffled_bump]
   expect station.threads() == [none, none, none]
 }
 
 test "a nudge stops at the first traveler, though the same stride would have reached another" {
-  var station = posed(:dawn, [(373.0, 438.0), (200.0, 400.0), (400.0, 400.0)])
+  var station = pose(tags_unread([(373.0, 438.0), (200.0, 400.0), (400.0, 400.0)]))
   expect station.peek(1)
     and aim.forecast(station, 1, straight(:person(2))).meeting == :bump(2, :splits)
   station.nudge(1, straight(:person(2)))
@@ -230,14 +147,11 @@ test "a nudge stops at the first traveler, though the same stride would have rea
 }
 
 test "if everyone else stands still, a nudge hits just whom the forecast named" (seed: u16) {
-  var rng = random.new(seed), spots: List<(F64, F64)> = [(200.0, 400.0)]
-  while spots.size < 6 {
-    (x, y) = (300.0 + 160.0 * rng.float(), 320.0 + 160.0 * rng.float())
-    if spots.all(other => (other.0 - x).hypot(other.1 - y) >= 40.0) { spots.push((x, y)) }
-  }
-
+  var rng = random.new(seed)
+  huddle = List.filled_by(100, _ => (300.0 + 160.0 * rng.float(), 320.0 + 160.0 * rng.float()))
+  spots = [(200.0, 400.0)] + spaced_out(huddle)[..5]
   for target in 1..6 {
-    var station = posed(:morning, spots), events = List<Event>()
+    var station = pose(tags_unread(spots)), events = List<Event>()
     (:blocked(named) | :bump(named, _)) = aim.forecast(
       station,
       0,
@@ -250,63 +164,53 @@ test "if everyone else stands still, a nudge hits just whom the forecast named" 
   }
 }
 
-// Up to six who are known to have their own bags, at these spots and for these trains. No whistle
-// blows and nobody arrives for 22 seconds.
-fn homeward(seed: Int, party: [(Vector, Platform)]) -> Station {
-  var station = Station(:morning, seed, :in_order)
-  for (a, b) in [(0, 1), (0, 2), (0, 3), (4, 5)] { station.luggage.bump(a, b) }
-  for who in 0..6 {
-    station.luggage.peek(who)
-    station.crowd.walkers[who] = match party.get(who) {
-      some((position, platform)) => Walker { position, platform }
-      none => Walker { position: hall.top_left, platform: :one, plan: :gone }
-    }
-  }
-
-  station
+fn with_own_bags(party: [((F64, F64), Platform)]) -> List<Part> {
+  List.filled_by(party.size, who => {
+    Part { at: party[who].0, holds: who, is_read: true, platform: party[who].1 }
+  })
 }
 
 test "three whose ways to their trains cross don't block each other for good" {
-  var station = homeward(1, [
-    (Vector { x: 472.4, y: 150.0 }, :four),
-    (Vector { x: 486.3, y: 195.9 }, :two),
-    (Vector { x: 438.2, y: 186.8 }, :three),
-  ])
-
+  parts = with_own_bags([((472.4, 150.0), :four), ((486.3, 195.9), :two), ((438.2, 186.8), :three)])
+  var station = pose(parts, shift: :morning)
   expect station.advance(10s).is_empty() and station.is_deserted()
 }
 
 test "nor do two who meet along the wall, on a fast screen" {
-  var station =
-    homeward(1, [(Vector { x: 842.0, y: 150.0 }, :three), (Vector { x: 788.0, y: 150.0 }, :four)])
+  parts = with_own_bags([((842.0, 150.0), :three), ((788.0, 150.0), :four)])
+  var station = pose(parts, shift: :morning)
   for _ in 0..5000 { expect station.advance(2ms).is_empty() }
   expect station.is_deserted()
 }
 
 test "however they're huddled, those who have their own bags all board without a bump" (seed: u16) {
   set_time_limit(120s)
-  var rng = random.new(seed), party = List<(Vector, Platform)>()
+  var rng = random.new(seed)
   corner = Vector { x: F64(rng.between(0, 800)), y: F64(rng.between(110, 300)) }
-  for _ in 0..12 {
+  spots = spaced_out(List.filled_by(12, _ => {
     spot = hall.nearest_on_floor(corner + Vector { x: rng.float(), y: rng.float() } * 140.0)
-    if party.all(other => other.0.distance_to(spot) >= 40.0) {
-      party.push((spot, Platform.all[rng.below(4)]))
-    }
-  }
+    (spot.x, spot.y)
+  }))
+
+  party = spots[..min(spots.size, 6)].map(spot => (spot, Platform.all[rng.below(4)]))
+  var station = pose(with_own_bags(party), shift: :morning, seed: seed)
 
   // It takes eight seconds to cross an empty hall.
-  var station = homeward(seed, party)
   frame = 1ms * rng.between(2, 20)
   while not station.is_deserted() {
     expect station.advance(frame).is_empty() and station.clock < 20s
   }
 }
 
-// As `staged`, but Ada and Cleo have swapped, so they set off for their trains.
-fn reunited(spots: [(F64, F64)], clock: Duration) -> Station {
-  var station = staged(spots, clock: clock)
-  station.luggage.bump(0, 2)
-  station
+// Ada is known to have her own bag, and the others have each other's. With under three spots, the
+// rest have left.
+fn ada_has_her_own(spots: [(F64, F64)]) -> List<Part> {
+  count = max(spots.size, 3)
+  List.filled_by(count, who => Part {
+    at: spots.get(who),
+    holds: if who == 0 { 0 } else { 1 + who % (count - 1) },
+    is_read: who == 0,
+  })
 }
 
 // Runs the clock until Ada has boarded, and expects "Reunited" never to go down.
@@ -322,45 +226,32 @@ fn see_ada_off(edit station: Station, frame: Duration) {
 
 test "someone with their own bag goes round the steam to their train" {
   // The vent is just between this spot and her door.
-  var station = reunited([(215.0, 569.0)], each(2s, 5.5s, 6s))
+  var station = pose(ada_has_her_own([(215.0, 569.0)]), clock: each(2s, 5.5s, 6s))
   see_ada_off(edit station, each(2ms, 20ms))
   expect station.clock < 12s
 }
 
 test "someone with their own bag walks out of the steam when it starts to hiss" {
-  var station = reunited([each((270.0, 410.0), (250.0, 470.0), (270.0, 504.0))], 2s)
+  spot = each((270.0, 410.0), (250.0, 470.0), (270.0, 504.0))
+  var station = pose(ada_has_her_own([spot]), clock: 2s)
   _ = station.advance(1s)
   expect station.walker(0).position.distance_to(Vector { x: 270.0, y: 410.0 }) >= 95.0
   see_ada_off(edit station, 20ms)
 }
 
-// Ada is known to have her own bag, and the others stand still with each other's. The vent at
-// (270, 410) has just started to hiss.
-fn caught_in_steam(spots: [(F64, F64)]) -> Station {
-  others = spots.size - 1
-  parts = List.filled_by(spots.size, who => Part {
-    at: spots[who],
-    holds: if who == 0 { 0 } else { 1 + who % others },
-    is_read: who == 0,
-  })
-
-  var station = acted(parts, 1m)
-  station.clock = 2s
-  station
-}
-
 test "two people standing near don't keep them in it" {
-  var station = caught_in_steam([(285.0, 435.0), (363.0, 418.0), (325.0, 504.0)])
+  var station = pose(ada_has_her_own([(285.0, 435.0), (363.0, 418.0), (325.0, 504.0)]), clock: 2s)
   see_ada_off(edit station, each(20ms, 16_667us))
   expect station.luggage.unpack(0) == 0
 }
 
 test "someone who's hemmed in loses their thread to the steam, but keeps their bag" {
-  var station = caught_in_steam([
+  parts = ada_has_her_own([
     (270.0, 410.0), (330.0, 410.0), (300.0, 462.0), (240.0, 462.0), (210.0, 410.0), (240.0, 358.0),
     (300.0, 358.0),
   ])
 
+  var station = pose(parts, clock: 2s, two_leaves_in: 1m)
   _ = station.advance(3.9s)
   expect station.threads()[0] == 0
   _ = station.advance(0.2s)
@@ -391,22 +282,22 @@ test "with a clear straight way out, and just time to walk it, they're out befor
   seed: u16,
 ) {
   set_time_limit(120s)
-  var rng = random.new(seed), spots = List<(F64, F64)>()
-  for tried in 0..rng.between(4, 16) {
+  var rng = random.new(seed)
+  spots = spaced_out(List.filled_by(rng.between(4, 16), tried => {
     (angle, radius) = (2.0 * pi * rng.float(), rng.float() * if tried == 0 { 94.0 } else { 140.0 })
-    (x, y) = (270.0 + radius * angle.cos(), 410.0 + radius * angle.sin())
-    if spots.all(other => (other.0 - x).hypot(other.1 - y) >= 40.0) { spots.push((x, y)) }
-  }
+    (270.0 + radius * angle.cos(), 410.0 + radius * angle.sin())
+  }))
 
   if spots.size < 3 { return }
-  var station = caught_in_steam(spots)
-  paces = paces_to_safety(station) else return
+  parts = ada_has_her_own(spots)
+  paces = paces_to_safety(pose(parts)) else return
+
+  // She walks at 105 a second, and has two steps of the clock to spare.
+  var station = pose(parts, clock: 6s - 1ms * (paces / 0.105).ceil().to_int_clamped(0, 4000) - 40ms)
   if rng.chance(0.3) {
     set_plan(edit station, 0, :make_way(Vector { x: 270.0, y: 410.0 }))
   }
 
-  // She walks at 105 a second, and has two steps of the clock to spare.
-  station.clock = 6s - 1ms * (paces / 0.105).ceil().to_int_clamped(0, 4000) - 40ms
   frame = 1ms * rng.between(4, 20)
   while station.clock < 6.2s {
     expect station.advance(frame).is_empty() and station.is_sorted(0)
@@ -417,13 +308,13 @@ test "with a clear straight way out, and just time to walk it, they're out befor
 
 test "nor do they step into it to get past people who stand about" (seed: u16) {
   set_time_limit(120s)
-  var rng = random.new(seed), spots = List<(F64, F64)>()
-  for _ in 0..6 {
-    (x, y) = (130.0 + 280.0 * rng.float(), 300.0 + 280.0 * rng.float())
-    if spots.all(other => (other.0 - x).hypot(other.1 - y) >= 40.0) { spots.push((x, y)) }
-  }
+  var rng = random.new(seed)
+  spots =
+    spaced_out(List.filled_by(6, _ => (130.0 + 280.0 * rng.float(), 300.0 + 280.0 * rng.float())))
 
-  var station = reunited(spots, 2s)
+  // This gives Ada and Cleo their own bags, so both set off.
+  var station = pose(tags_read(spots), clock: 2s)
+  swap_in_secret(edit station, 0, 2)
   for who in 1..spots.size {
     set_plan(edit station, who, :rest(1ms * rng.between(0, 8000)))
   }
@@ -432,24 +323,19 @@ test "nor do they step into it to get past people who stand about" (seed: u16) {
 }
 
 test "an apology doesn't carry someone's own bag back into a cloud" {
-  var station = staged([(370.0, 410.0), (800.0, 200.0), (412.0, 410.0)], clock: 6s)
+  var station = pose(tags_read([(370.0, 410.0), (800.0, 200.0), (412.0, 410.0)]), clock: 6s)
   station.nudge(2, straight(:person(0)))
   expect bumps(station.advance(20ms)) == [:bump(2, 0, :splits, [2, 0])]
   see_ada_off(edit station, 20ms)
 }
 
 test "at their whistle, someone with their own bag runs straight through the steam" {
-  var station = reunited([(215.0, 569.0)], 6s)
-  station.timetable = Timetable([10ms; 4])
+  var station = pose(ada_has_her_own([(215.0, 569.0)]), clock: 6s, two_leaves_in: 10ms)
   _ = station.advance(2.1s)
   expect not station.walker(0).is_here() and station.threads()[0] is none
 }
 
 type Move = peek(u8) | nudge(u8, u8) | hold(Platform) | wait
-
-fn real_bags(station: Station) -> List<Int> {
-  List.filled_by(station.threads().size, who => station.luggage.unpack(who))
-}
 
 // Whether a traveler is in the street or the steam, by the README's words and not by `is_in_sight`.
 fn is_covered(station: Station, who: Int) -> Bool {
@@ -564,7 +450,7 @@ test "a player can't tell when two bags with no thread are secretly exchanged" (
     (a, b) = (rng.below(one.threads().size), rng.below(one.threads().size))
     match rng.below(8) {
       0 => if a != b and one.threads()[a] is none and one.threads()[b] is none {
-        other.luggage.bump(a, b)
+        swap_in_secret(edit other, a, b)
       }
       1 => {
         one.nudge(a, straight(:person(b)))
