@@ -2,6 +2,7 @@
 // station.fakes poses a crowd.
 import random { Rng }
 import ./station { Event, Station }
+import ./steam
 import ./vector { Vector }
 import ./walker { Route, Target }
 
@@ -45,4 +46,15 @@ pub fn first_bumped(take station: Station, route: Route, frame: Duration) -> Int
   }
 
   none
+}
+
+// Runs the clock until Ada has boarded, and expects "Reunited" never to go down.
+pub fn see_ada_off(edit station: Station, frame: Duration) {
+  (count, start) = (station.sorted_count(), station.clock)
+  while station.walker(0).is_here() {
+    was_in_steam = steam.is_in_steam(station.walker(0).position, station.vents())
+    expect bumps(station.advance(frame)).is_empty() and station.clock < start + 20s
+    expect station.is_sorted(0) and station.sorted_count() == count
+    expect was_in_steam or not steam.is_in_steam(station.walker(0).position, station.vents())
+  }
 }

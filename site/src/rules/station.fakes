@@ -1,5 +1,5 @@
-// Posing a crowd for a test. It's here because it needs a station's private fields, and no build
-// includes it. `pose` is the only way to do it, and `tags_unread` and `tags_read` write its parts.
+// Posing a crowd for a test. That needs a station's private fields, which this file may use though
+// no build includes it. `pose` does it, and the three functions after that write common parts.
 
 // One traveler in a scene, who has left if they have no spot. `holds` is the owner of their bag.
 pub data Part { at: (F64, F64)?, holds: Int, is_read: Bool = false, platform: Platform = :two }
@@ -64,6 +64,17 @@ pub fn tags_read(spots: [(F64, F64)]) -> List<Part> {
     },
     is_read: true,
     platform: if who == 2 { :three } else { :two },
+  })
+}
+
+// Ada is known to have her own bag, and the others have each other's. With under three spots, the
+// rest have left.
+pub fn ada_has_her_own(spots: [(F64, F64)]) -> List<Part> {
+  count = max(spots.size, 3)
+  List.filled_by(count, who => Part {
+    at: spots.get(who),
+    holds: if who == 0 { 0 } else { 1 + who % (count - 1) },
+    is_read: who == 0,
   })
 }
 

@@ -1,9 +1,5 @@
-import math { pi }
-import ./advice
-import ./aim
 import ./demo
-import ./helpers { bumps, spaced_out, straight }
-import ./tangle
+import ./helpers { bumps, straight }
 
 expect pose(tags_read([(100.0, 200.0), (300.0, 200.0), (500.0, 200.0)])).threads() == [2, 3, 0, 1]
 
@@ -138,203 +134,6 @@ test "a bump with someone in the street is only heard, and takes the thread" {
   expect station.threads() == [none, none, none]
 }
 
-test "a nudge stops at the first traveler, though the same stride would have reached another" {
-  var station = pose(tags_unread([(373.0, 438.0), (200.0, 400.0), (400.0, 400.0)]))
-  expect station.peek(1)
-    and aim.forecast(station, 1, straight(:person(2))).meeting == :bump(2, :splits)
-  station.nudge(1, straight(:person(2)))
-  expect station.advance(1s) == [:bump(1, 2, :splits, [2])]
-}
-
-test "if everyone else stands still, a nudge hits just whom the forecast named" (seed: u16) {
-  var rng = random.new(seed)
-  huddle = List.filled_by(100, _ => (300.0 + 160.0 * rng.float(), 320.0 + 160.0 * rng.float()))
-  spots = [(200.0, 400.0)] + spaced_out(huddle)[..5]
-  for target in 1..6 {
-    var station = pose(tags_unread(spots)), events = List<Event>()
-    (:blocked(named) | :bump(named, _)) = aim.forecast(
-      station,
-      0,
-      straight(:person(target)),
-    ).meeting else panic("a traveler is aimed at")
-    station.nudge(0, straight(:person(target)))
-    frame = 1ms * rng.between(2, 20)
-    while station.clock < 2s { events.append(station.advance(frame)) }
-    expect events == [:bump(0, named, :unsure, [])]
-  }
-}
-
-fn with_own_bags(party: [((F64, F64), Platform)]) -> List<Part> {
-  List.filled_by(party.size, who => {
-    Part { at: party[who].0, holds: who, is_read: true, platform: party[who].1 }
-  })
-}
-
-test "three whose ways to their trains cross don't block each other for good" {
-  parts = with_own_bags([((472.4, 150.0), :four), ((486.3, 195.9), :two), ((438.2, 186.8), :three)])
-  var station = pose(parts, shift: :morning)
-  expect station.advance(10s).is_empty() and station.is_deserted()
-}
-
-test "nor do two who meet along the wall, on a fast screen" {
-  parts = with_own_bags([((842.0, 150.0), :three), ((788.0, 150.0), :four)])
-  var station = pose(parts, shift: :morning)
-  for _ in 0..5000 { expect station.advance(2ms).is_empty() }
-  expect station.is_deserted()
-}
-
-test "however they're huddled, those who have their own bags all board without a bump" (seed: u16) {
-  set_time_limit(120s)
-  var rng = random.new(seed)
-  corner = Vector { x: F64(rng.between(0, 800)), y: F64(rng.between(110, 300)) }
-  spots = spaced_out(List.filled_by(12, _ => {
-    spot = hall.nearest_on_floor(corner + Vector { x: rng.float(), y: rng.float() } * 140.0)
-    (spot.x, spot.y)
-  }))
-
-  party = spots[..min(spots.size, 6)].map(spot => (spot, Platform.all[rng.below(4)]))
-  var station = pose(with_own_bags(party), shift: :morning, seed: seed)
-
-  // It takes eight seconds to cross an empty hall.
-  frame = 1ms * rng.between(2, 20)
-  while not station.is_deserted() {
-    expect station.advance(frame).is_empty() and station.clock < 20s
-  }
-}
-
-// Ada is known to have her own bag, and the others have each other's. With under three spots, the
-// rest have left.
-fn ada_has_her_own(spots: [(F64, F64)]) -> List<Part> {
-  count = max(spots.size, 3)
-  List.filled_by(count, who => Part {
-    at: spots.get(who),
-    holds: if who == 0 { 0 } else { 1 + who % (count - 1) },
-    is_read: who == 0,
-  })
-}
-
-// Runs the clock until Ada has boarded, and expects "Reunited" never to go down.
-fn see_ada_off(edit station: Station, frame: Duration) {
-  (count, start) = (station.sorted_count(), station.clock)
-  while station.walker(0).is_here() {
-    was_in_steam = steam.is_in_steam(station.walker(0).position, station.vents())
-    expect bumps(station.advance(frame)).is_empty() and station.clock < start + 20s
-    expect station.is_sorted(0) and station.sorted_count() == count
-    expect was_in_steam or not steam.is_in_steam(station.walker(0).position, station.vents())
-  }
-}
-
-test "someone with their own bag goes round the steam to their train" {
-  // The vent is just between this spot and her door.
-  var station = pose(ada_has_her_own([(215.0, 569.0)]), clock: each(2s, 5.5s, 6s))
-  see_ada_off(edit station, each(2ms, 20ms))
-  expect station.clock < 12s
-}
-
-test "someone with their own bag walks out of the steam when it starts to hiss" {
-  spot = each((270.0, 410.0), (250.0, 470.0), (270.0, 504.0))
-  var station = pose(ada_has_her_own([spot]), clock: 2s)
-  _ = station.advance(1s)
-  expect station.walker(0).position.distance_to(Vector { x: 270.0, y: 410.0 }) >= 95.0
-  see_ada_off(edit station, 20ms)
-}
-
-test "two people standing near don't keep them in it" {
-  var station = pose(ada_has_her_own([(285.0, 435.0), (363.0, 418.0), (325.0, 504.0)]), clock: 2s)
-  see_ada_off(edit station, each(20ms, 16_667us))
-  expect station.luggage.unpack(0) == 0
-}
-
-test "someone who's hemmed in loses their thread to the steam, but keeps their bag" {
-  parts = ada_has_her_own([
-    (270.0, 410.0), (330.0, 410.0), (300.0, 462.0), (240.0, 462.0), (210.0, 410.0), (240.0, 358.0),
-    (300.0, 358.0),
-  ])
-
-  var station = pose(parts, clock: 2s, two_leaves_in: 1m)
-  _ = station.advance(3.9s)
-  expect station.threads()[0] == 0
-  _ = station.advance(0.2s)
-  expect not station.is_in_sight(0) and station.threads()[0] is none and station.sorted_count() == 0
-  _ = station.advance(4s)
-  expect station.is_in_sight(0) and station.bump_count == 0
-  expect station.peek(0) and station.is_sorted(0)
-}
-
-// How far it is out of the steam by the best straight line that touches nobody, found by pacing out
-// every third degree.
-fn paces_to_safety(station: Station) -> F64? {
-  others = station.in_sight()[1..].map(who => station.seen_at(who))
-  lengths = List.filled_by(120, i => F64(i) * pi / 60.0).filter_map(angle => {
-    for paces in 0..200 {
-      feet = station.seen_at(0) + Vector { x: angle.cos(), y: angle.sin() } * F64(paces)
-      if others.any(other => other.distance_to(feet) < 40.1) { break }
-      if feet.distance_to(Vector { x: 270.0, y: 410.0 }) > 95.1 { return some(F64(paces)) }
-    }
-
-    none
-  })
-
-  lengths.min()
-}
-
-test "with a clear straight way out, and just time to walk it, they're out before it billows" (
-  seed: u16,
-) {
-  set_time_limit(120s)
-  var rng = random.new(seed)
-  spots = spaced_out(List.filled_by(rng.between(4, 16), tried => {
-    (angle, radius) = (2.0 * pi * rng.float(), rng.float() * if tried == 0 { 94.0 } else { 140.0 })
-    (270.0 + radius * angle.cos(), 410.0 + radius * angle.sin())
-  }))
-
-  if spots.size < 3 { return }
-  parts = ada_has_her_own(spots)
-  paces = paces_to_safety(pose(parts)) else return
-
-  // She walks at 105 a second, and has two steps of the clock to spare.
-  var station = pose(parts, clock: 6s - 1ms * (paces / 0.105).ceil().to_int_clamped(0, 4000) - 40ms)
-  if rng.chance(0.3) {
-    set_plan(edit station, 0, :make_way(Vector { x: 270.0, y: 410.0 }))
-  }
-
-  frame = 1ms * rng.between(4, 20)
-  while station.clock < 6.2s {
-    expect station.advance(frame).is_empty() and station.is_sorted(0)
-    feet = station.seen_at(0)
-    expect spots[1..].all(((x, y)) => feet.distance_to(Vector { x, y }) > 39.999)
-  }
-}
-
-test "nor do they step into it to get past people who stand about" (seed: u16) {
-  set_time_limit(120s)
-  var rng = random.new(seed)
-  spots =
-    spaced_out(List.filled_by(6, _ => (130.0 + 280.0 * rng.float(), 300.0 + 280.0 * rng.float())))
-
-  // This gives Ada and Cleo their own bags, so both set off.
-  var station = pose(tags_read(spots), clock: 2s)
-  swap_in_secret(edit station, 0, 2)
-  for who in 1..spots.size {
-    set_plan(edit station, who, :rest(1ms * rng.between(0, 8000)))
-  }
-
-  see_ada_off(edit station, 1ms * rng.between(8, 20))
-}
-
-test "an apology doesn't carry someone's own bag back into a cloud" {
-  var station = pose(tags_read([(370.0, 410.0), (800.0, 200.0), (412.0, 410.0)]), clock: 6s)
-  station.nudge(2, straight(:person(0)))
-  expect bumps(station.advance(20ms)) == [:bump(2, 0, :splits, [2, 0])]
-  see_ada_off(edit station, 20ms)
-}
-
-test "at their whistle, someone with their own bag runs straight through the steam" {
-  var station = pose(ada_has_her_own([(215.0, 569.0)]), clock: 6s, two_leaves_in: 10ms)
-  _ = station.advance(2.1s)
-  expect not station.walker(0).is_here() and station.threads()[0] is none
-}
-
 type Move = peek(u8) | nudge(u8, u8) | hold(Platform) | wait
 
 // Whether a traveler is in the street or the steam, by the README's words and not by `is_in_sight`.
@@ -414,58 +213,6 @@ test "a traveler runs just when their whistle has blown, and leaves sooner only 
   }
 
   expect 0 < left_early.size < 24
-}
-
-test "until a tag is read, nothing that can be seen depends on who has which bag" {
-  seed = each(0..4)
-  var one = Station(:evening, seed, :in_order)
-  var other = Station(:evening, seed, :shuffled(seed))
-  while not one.is_over() {
-    expect one.advance(1s) == other.advance(1s)
-    expect_alike(one, other)
-  }
-
-  expect one.unpacked() != other.unpacked()
-}
-
-// All that the page is given to draw.
-fn expect_alike(one: Station, other: Station) {
-  expect one.threads() == other.threads() and one.crowd.walkers == other.crowd.walkers
-  expect one.cast == other.cast and one.timetable == other.timetable and one.nerve == other.nerve
-  expect one.in_sight() == other.in_sight() and one.sorted_count() == other.sorted_count()
-  expect advice.for_station(one) == advice.for_station(other)
-  expect tangle.threads(one) == tangle.threads(other)
-  expect tangle.known_loops(one) == tangle.known_loops(other)
-  for who in one.in_sight() {
-    expect aim.forecast(one, 0, straight(:person(who)))
-      == aim.forecast(other, 0, straight(:person(who)))
-  }
-}
-
-test "a player can't tell when two bags with no thread are secretly exchanged" (seed: u8) {
-  set_time_limit(120s)
-  var one = Station(:noon, seed, :shuffled(seed)), rng = random.new(seed)
-  var other = copy one
-  for _ in 0..40 {
-    (a, b) = (rng.below(one.threads().size), rng.below(one.threads().size))
-    match rng.below(8) {
-      0 => if a != b and one.threads()[a] is none and one.threads()[b] is none {
-        swap_in_secret(edit other, a, b)
-      }
-      1 => {
-        one.nudge(a, straight(:person(b)))
-        other.nudge(a, straight(:person(b)))
-      }
-
-      // Of course a peek can tell, so the player reads only the tags that are the same in both.
-      else => if one.luggage.unpack(a) == other.luggage.unpack(a) {
-        expect one.peek(a) == other.peek(a)
-      }
-    }
-
-    expect one.advance(500ms) == other.advance(500ms)
-    expect_alike(one, other)
-  }
 }
 
 test "every collision swaps those two bags, and nothing else moves a bag" {
