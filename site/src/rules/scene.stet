@@ -36,3 +36,11 @@ pub fn Scene.walk(self, line: [Vector]) -> Encounter {
 
   found
 }
+
+// Tidying may take a line clear of a bystander or the steam, but never into one.
+pub fn Scene.is_harmless(self, tidied: [Vector], drawn: [Vector], target: Int? = none) -> Bool {
+  (after, before) = (@walk(tidied), @walk(drawn))
+  was_blocked = before.who is not none and before.who != target
+  (after.who == before.who or (was_blocked and (after.who is none or after.who == target)))
+    and (after.steam is none or before.steam is not none)
+}
