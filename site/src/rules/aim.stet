@@ -3,6 +3,7 @@ import ./hall
 import ./loops { Effect }
 import ./scene { Bystander, Scene }
 import ./sketch { Sketch }
+import ./smoothing
 import ./station { Station }
 import ./steam { Vent }
 import ./vector { Vector }
@@ -80,7 +81,8 @@ pub data Aim { route: Route, has_no_way: Bool = false }
 pub fn as_drawn(station: Station, who: Int, sketch: Sketch, end: Target) -> Aim {
   target = if end is :person(other) { some(other) } else { none }
   (feet, scene) = (station.seen_at(who), scene_around(station, who))
-  Aim { route: Route { bends: sketch.bends(feet, end_of(station, end), target, scene), end } }
+  bends = smoothing.bends(sketch.points(), feet, end_of(station, end), target, scene)
+  Aim { route: Route { bends, end } }
 }
 
 // The route for a nudge that isn't drawn.

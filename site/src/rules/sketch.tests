@@ -156,7 +156,7 @@ test "so does retracing the stroke" (seed: u16) {
 
   // A stroke that has already rubbed out some of itself isn't all there to retrace.
   line = trace_out(station, out)
-  if length(line.stroke else line.points) < length(out) - sidestep { return }
+  if length(line.stroke) < length(out) - sidestep { return }
   kept = 1 + rng.below(out.size)
   back = shaken(out[kept - 1..].reversed(), 3.0 * rng.float(), edit rng)
   expect length_walked(station, out + back) < length([station.seen_at(0)] + out[..kept]) + sidestep
@@ -235,7 +235,7 @@ test "a minute of scribbling keeps few points, and the forecast still holds" {
   })
 
   line = trace_out(station, hand)
-  expect line.points.size <= 200 and line.points.last() == hall.nearest_on_floor(hand[3599])
+  expect line.points().size <= 200 and line.points().last() == hall.nearest_on_floor(hand[3599])
   route = drawn(station, hand)
   expect forecast(station, 0, route).meeting is :blocked(named) | :bump(named, _)
     and first_bumped(station, route, 20ms) == named

@@ -1,5 +1,5 @@
 // Tidying a drawn line into the bends of a route. Every step only drops points, and none is taken
-// if the straighter line would run into someone, or into the steam.
+// if the straighter line would run into someone, or some steam, that the drawn one missed.
 import ./scene { Scene }
 import ./vector { Vector }
 
@@ -18,7 +18,13 @@ const most_points = 200
 
 // The bends of a route along these points, from the walker's feet to `end`, which is a spot or the
 // target's feet.
-pub fn bends(points: [Vector], feet: Vector, end: Vector, target: Int?, scene: Scene) -> List<Vector> {
+pub fn bends(
+  points: [Vector],
+  feet: Vector,
+  end: Vector,
+  target: Int?,
+  scene: Scene,
+) -> List<Vector> {
   var line = from_feet(points, feet, end, target, scene)
 
   // The walker doesn't follow the pointer's last twitch, or its way over the target's body.

@@ -25,3 +25,7 @@ pub fn Vector.nearest_between(self, from: Vector, to: Vector) -> Vector {
 }
 
 pub fn Vector.limited_to(self, length: F64) -> Vector { @unit() * min(@length(), length) }
+
+pub fn length_of(line: [Vector]) -> F64 {
+  List.filled_by(line.size - 1, i => line[i].distance_to(line[i + 1])).sum()
+}
