@@ -1,7 +1,7 @@
 // What the hint button says to do next.
 import ./handover
-import ./hint
 import ./loops { is_bump, is_loop }
+import ./split { Split }
 import ./station { Station }
 
 // `urgent` is the first to leave of those on the loop that the bump splits.
@@ -57,7 +57,7 @@ spec fn is_due(station: Station, owner: Int) -> Bool {
 
 // A known loop comes first, even before a handover to someone who's about to leave.
 pub fn for_station(station: Station) -> Advice {
-  // These are `hint.choose`'s promises, in terms of the station's own clocks.
+  // These are `split.choose`'s promises, in terms of the station's own clocks.
   claim every members: List<Int> {
     if can_split(station, members) {
       result is :bump(_, _, urgent) and station.time_left(urgent) <= station.time_left(members[0])
@@ -140,8 +140,7 @@ pub fn for_station(station: Station) -> Advice {
       })
   }
 
-  usual = split_or_peek(station)
-  if usual is :bump(..) { return usual }
+  if best_split(station) is some(it) { return :bump(it.mover, it.target, it.urgent()) }
   prove every holder in 0..station.threads().size {
     every owner in 0..station.threads().size {
       if is_handover(station, holder, owner) {
@@ -152,13 +151,15 @@ pub fn for_station(station: Station) -> Advice {
     prove holder != owner or is_loop(station.threads(), [holder])
   }
 
-  first = handover.choose(station.threads(), departures(station), names(station)) else return usual
-  proof is_on_no_loop(station, first.holder, first.owner)
-  if usual is :wait or station.is_urgent(first.owner) {
-    :hand_over(first.holder, first.owner)
-  } else {
-    usual
+  unread = best_peek(station)
+  if handover.choose(station.threads(), departures(station), names(station)) is some(first) {
+    proof is_on_no_loop(station, first.holder, first.owner)
+    if unread is none or station.is_urgent(first.owner) {
+      return :hand_over(first.holder, first.owner)
+    }
   }
+
+  if unread is some(who) { :peek(who) } else { :wait }
 }
 
 // A loop that this thread was on could be split, by the two at its ends.
@@ -180,27 +181,26 @@ proof fn is_on_no_loop(station: Station, holder: Int, owner: Int) {
   }
 }
 
-pub fn names(station: Station) -> List<Text> {
-  List.filled_by(station.threads().size, who => Text(station.name(who)))
+pub fn best_split(station: Station) -> Split? {
+  split.choose(station.threads(), departures(station))
 }
 
+// The loose end of a thread comes first, since a peek there may close a loop.
+pub fn best_peek(station: Station) -> Int? {
+  unread =
+    station.in_sight().filter(who => station.can_nudge(who) and station.threads()[who] is none)
+  unread.min_by(who => (not station.threads().has(who), station.time_left(who)))
+}
+
+// How long each traveler has left. It's none for someone who can't be nudged, because they're out
+// of sight, running for their train or gone. This is public only for secrecy.stet's proof.
 pub fn departures(station: Station) -> List<Duration?> {
   List.filled_by(station.threads().size, who => {
     if station.can_nudge(who) { some(station.time_left(who)) } else { none }
   })
 }
 
-// The advice without handovers. With no known loop to split, the best move is to find one.
-pub fn split_or_peek(station: Station) -> Advice {
-  if hint.choose(station.threads(), departures(station)) is some(split) {
-    return :bump(split.mover, split.target, split.urgent())
-  }
-
-  unread =
-    station.in_sight().filter(who => station.can_nudge(who) and station.threads()[who] is none)
-
-  // The loose end of a thread comes first, since a peek there may close a loop.
-  who = unread.min_by(who => (not station.threads().has(who), station.time_left(who)))
-    else return :wait
-  :peek(who)
+// This too is public only for secrecy.stet's proof.
+pub fn names(station: Station) -> List<Text> {
+  List.filled_by(station.threads().size, who => Text(station.name(who)))
 }

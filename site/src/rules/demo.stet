@@ -19,11 +19,14 @@ pub fn opening() -> Station {
 
 expect loops.mix_ups(opening().threads()).size == 3
 
+// The porter splits a loop, or else looks for one. They make no handovers.
 pub fn take_turn(edit station: Station) {
-  match advice.split_or_peek(station) {
-    :bump(mover, target, _) =>
-      station.nudge(mover, aim.without_drawing(station, mover, :person(target)).route)
-    :peek(who) => _ = station.peek(who)
-    :hand_over(..) | :wait => return
+  if advice.best_split(station) is some(split) {
+    station.nudge(
+      split.mover,
+      aim.without_drawing(station, split.mover, :person(split.target)).route,
+    )
+  } else if advice.best_peek(station) is some(who) {
+    _ = station.peek(who)
   }
 }

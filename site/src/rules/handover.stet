@@ -1,8 +1,5 @@
-// The handover that the hint would offer, which is worked out from the threads, the departure times
-// and the names alone.
-//
-// `departures[who]` is how long a traveler has left. It's none for someone who's out of sight or
-// running for the train.
+// The most pressing handover. It's worked out from the threads, the names and `departures` alone,
+// which advice.stet explains.
 
 pub data Handover { holder: Int, owner: Int }
 

@@ -93,7 +93,7 @@ pub proof fn hints_keep_secrets(one: Station, other: Station) {
   same_in_sight(one, other)
   prove identical(advice.names(one), advice.names(other))
   prove identical(advice.departures(one), advice.departures(other))
-  prove if advice.split_or_peek(one) returns first {
-    if advice.split_or_peek(other) returns second { identical(first, second) }
+  prove if advice.best_peek(one) returns first {
+    if advice.best_peek(other) returns second { identical(first, second) }
   }
 }

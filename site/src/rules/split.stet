@@ -1,13 +1,11 @@
-// The hint, which is worked out from the threads and the departure times alone.
-//
-// `departures[who]` is how long a traveler has left. It's none for someone who has gone or is
-// running for the train, since it's too late to help them.
+// The bump that splits the known loop with the earliest departure. It's worked out from the threads
+// and `departures` alone, which advice.stet explains.
 import ./loops { is_loop, loop_from }
 
 // A bump between two of a loop's members. The loop is listed from the one most pressed for time.
-pub data Hint { members: List<Int>, mover: Int, target: Int } where members.size >= 2
+pub data Split { members: List<Int>, mover: Int, target: Int } where members.size >= 2
 
-pub fn Hint.urgent(self) -> Int { @members[0] }
+pub fn Split.urgent(self) -> Int { @members[0] }
 
 // Whether this is a known loop whose first member could still be bumped into another of them.
 pub spec fn can_split(threads: [Int?], departures: [Duration?], members: [Int]) -> Bool {
@@ -30,53 +28,53 @@ pub spec fn is_no_later(a: Duration?, b: Duration?) -> Bool {
   a is some(first) and b is some(second) and first <= second
 }
 
-pub fn choose(threads: [Int?], departures: [Duration?]) -> Hint? {
+pub fn choose(threads: [Int?], departures: [Duration?]) -> Split? {
   require departures.size == threads.size
 
   // The two are on one known loop, so `loops.bump_splits` applies, and both are still here.
-  claim if result is some(hint) {
-    is_loop(threads, hint.members)
-      and hint.mover != hint.target
-      and (every who in [hint.urgent(), hint.mover, hint.target] {
-        hint.members.has(who) and departures[who] is not none
+  claim if result is some(split) {
+    is_loop(threads, split.members)
+      and split.mover != split.target
+      and (every who in [split.urgent(), split.mover, split.target] {
+        split.members.has(who) and departures[who] is not none
       })
   }
 
-  // There's a hint whenever a loop can be split, and nobody on such a loop leaves any earlier.
+  // It finds one whenever a loop can be split, and nobody on such a loop leaves any earlier.
   claim every members: List<Int> {
     if can_split(threads, departures, members) {
-      result is some(hint) and is_no_later(departures[hint.urgent()], departures[members[0]])
+      result is some(split) and is_no_later(departures[split.urgent()], departures[members[0]])
     }
   }
 
   // It never takes anyone's own bag away, or gambles on a tag that's unread.
-  claim if result is some(hint) {
-    every who in [hint.mover, hint.target] { threads[who] is not none and threads[who] != who }
+  claim if result is some(split) {
+    every who in [split.mover, split.target] { threads[who] is not none and threads[who] != who }
   }
 
   // The urgent traveler gets their bag, unless it's too late for its holder.
-  claim if result is some(hint) {
-    (hint.target == hint.urgent() and threads[hint.mover] == hint.urgent())
-      or departures[hint.members[hint.members.size - 1]] is none
+  claim if result is some(split) {
+    (split.target == split.urgent() and threads[split.mover] == split.urgent())
+      or departures[split.members[split.members.size - 1]] is none
   }
 
   // If any bump on that loop would give someone their own bag, then this one does.
   claim every members: List<Int> {
-    if result is some(hint) and is_loop(threads, members) and members[0] == hint.urgent() {
-      threads[hint.mover] == hint.target or not can_reunite(threads, departures, members)
+    if result is some(split) and is_loop(threads, members) and members[0] == split.urgent() {
+      threads[split.mover] == split.target or not can_reunite(threads, departures, members)
     }
   }
 
-  var best: Hint? = none
+  var best: Split? = none
   for who in 0..threads.size {
     invariant every members: List<Int> {
       if can_split(threads, departures, members) and members[0] < who {
-        best is some(hint) and is_no_later(departures[hint.urgent()], departures[members[0]])
+        best is some(split) and is_no_later(departures[split.urgent()], departures[members[0]])
       }
     }
 
     time_left = departures[who] else continue
-    if best is some(hint) and departures[hint.urgent()] is some(least) and least <= time_left {
+    if best is some(split) and departures[split.urgent()] is some(least) and least <= time_left {
       continue
     }
 
@@ -84,7 +82,7 @@ pub fn choose(threads: [Int?], departures: [Duration?]) -> Hint? {
     pair = find_pair(members, departures)
     prove if can_split(threads, departures, members) { pair is not none }
     (mover, target) = pair else continue
-    best = Hint { members, mover, target }
+    best = Split { members, mover, target }
   }
 
   best
