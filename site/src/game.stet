@@ -3,9 +3,9 @@ import ./commentary
 import ./controls
 import ./luck { Luck }
 import ./montage/endings
-import ./rules/advice { Advice }
 import ./rules/aim { Aim }
 import ./rules/demo
+import ./rules/hint { Hint }
 import ./rules/shift { Shift }
 import ./rules/station { Station }
 import ./rules/tangle
@@ -24,8 +24,8 @@ pub live threads = tangle.threads(@station)
 pub var is_hurrying = false
 pub var is_hinting = false
 
-pub live hint: Advice? = if @is_hinting and @phase == :playing {
-  advice.for_station(@station)
+pub live hint: Hint? = if @is_hinting and @phase == :playing {
+  hint.for_station(@station)
 } else {
   none
 }

@@ -34,7 +34,7 @@ fn prompt() -> Text {
       "Tap a traveler to peek at their tag. Draw a route from one to another to swap their bags."
     some(:wait) => "There's nothing to untangle just now."
     some(:peek(who)) => "Tap {game.station.name(who)} to peek at the tag, and follow the thread until it makes a loop."
-    some(:bump(mover, target, urgent)) => {
+    some(:split(mover, target, urgent)) => {
       platform = game.station.walker(urgent).platform.number()
       drag(mover, target, "split the known loop that departs first, from platform {platform}")
     }

@@ -24,7 +24,7 @@ pub view Paths() {
   }
   <g class="hint">
     match game.hint {
-      some(:bump(mover, _, _) | :hand_over(mover, _)) => {
+      some(:split(mover, _, _) | :hand_over(mover, _)) => {
         <Ring at={game.station.seen_at(mover)}/>
         if game.hinted_way is some(way) { <Track who={mover} route={way.route}/> }
       }

@@ -1,6 +1,6 @@
 // The shift that plays by itself on the first screen.
-import ./advice
 import ./aim
+import ./hint
 import ./loops
 import ./station { Station, peek_recovery }
 
@@ -21,12 +21,12 @@ expect loops.mix_ups(opening().threads()).size == 3
 
 // The porter splits a loop, or else looks for one. They make no handovers.
 pub fn take_turn(edit station: Station) {
-  if advice.best_split(station) is some(split) {
+  if hint.best_split(station) is some(split) {
     station.nudge(
       split.mover,
       aim.without_drawing(station, split.mover, :person(split.target)).route,
     )
-  } else if advice.best_peek(station) is some(who) {
+  } else if hint.best_peek(station) is some(who) {
     _ = station.peek(who)
   }
 }

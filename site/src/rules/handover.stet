@@ -1,5 +1,5 @@
 // The most pressing handover. It's worked out from the threads, the names and `departures` alone,
-// which advice.stet explains.
+// which hint.stet explains.
 
 pub data Handover { holder: Int, owner: Int }
 

@@ -1,7 +1,7 @@
 // Proofs that no tap, route, forecast or hint gives away an unread tag, or where anyone hidden
 // stands.
-import ./advice
 import ./aim { Pointer, as_drawn, forecast, scene_around, target_at, without_drawing }
+import ./hint
 import ./sketch { Sketch }
 import ./station { Station, same_in_sight }
 import ./walker { Route, Target }
@@ -86,14 +86,14 @@ spec fn have_same_trains(one: Station, other: Station) -> Bool {
 pub proof fn hints_keep_secrets(one: Station, other: Station) {
   require look_alike(one, other) and have_same_trains(one, other)
   require identical(one.threads(), other.threads())
-  claim if advice.for_station(one) returns first {
-    if advice.for_station(other) returns second { identical(first, second) }
+  claim if hint.for_station(one) returns first {
+    if hint.for_station(other) returns second { identical(first, second) }
   }
 
   same_in_sight(one, other)
-  prove identical(advice.names(one), advice.names(other))
-  prove identical(advice.departures(one), advice.departures(other))
-  prove if advice.best_peek(one) returns first {
-    if advice.best_peek(other) returns second { identical(first, second) }
+  prove identical(hint.names(one), hint.names(other))
+  prove identical(hint.departures(one), hint.departures(other))
+  prove if hint.best_peek(one) returns first {
+    if hint.best_peek(other) returns second { identical(first, second) }
   }
 }

@@ -8,7 +8,7 @@ fn expect_alike(one: Station, other: Station) {
   expect one.threads() == other.threads() and one.crowd.walkers == other.crowd.walkers
   expect one.cast == other.cast and one.timetable == other.timetable and one.nerve == other.nerve
   expect one.in_sight() == other.in_sight() and one.sorted_count() == other.sorted_count()
-  expect advice.for_station(one) == advice.for_station(other)
+  expect hint.for_station(one) == hint.for_station(other)
   expect tangle.threads(one) == tangle.threads(other)
   expect tangle.known_loops(one) == tangle.known_loops(other)
   for who in one.in_sight() {

@@ -1,5 +1,5 @@
 // The bump that splits the known loop with the earliest departure. It's worked out from the threads
-// and `departures` alone, which advice.stet explains.
+// and `departures` alone, which hint.stet explains.
 import ./loops { is_loop, loop_from }
 
 // A bump between two of a loop's members. The loop is listed from the one most pressed for time.

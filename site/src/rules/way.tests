@@ -1,7 +1,7 @@
 import random
-import ./advice
 import ./aim { Aim, Forecast, forecast, without_drawing }
 import ./helpers { bumps, first_bumped, point, row, scattered, straight }
+import ./hint
 import ./station { Station, pose, tags_read }
 import ./walker { Target }
 
@@ -20,7 +20,7 @@ test "a spot is reached in a straight line, whoever is in the way" {
 test "the hint's pair get round one in between, or a row of three, and swap with one bump" {
   var station =
     pose(tags_read(row + if each(false, true) { [(480.0, 200.0), (480.0, 320.0)] } else { [] }))
-  expect advice.for_station(station) is :bump(0, 2, _)
+  expect hint.for_station(station) is :split(0, 2, _)
   aim = to_cleo(station)
   expect not aim.has_no_way and not aim.route.bends.is_empty()
   expect forecast(station, 0, aim.route).meeting == :bump(2, :splits)
@@ -36,7 +36,7 @@ test "with six round the target there's no way, and the walker goes straight" {
   })
 
   station = pose(tags_read(row + ring))
-  expect advice.for_station(station) is :bump(0, 2, _)
+  expect hint.for_station(station) is :split(0, 2, _)
   expect to_cleo(station) == Aim { route: straight(:person(2)), has_no_way: true }
   expect forecast(station, 0, to_cleo(station).route).meeting == :blocked(1)
   expect first_bumped(station, to_cleo(station).route, 20ms) == 1

@@ -1,20 +1,20 @@
-// What the hint button says to do next.
+// What the hint says to do next. It chooses between split.stet's bump, handover.stet's and a peek.
 import ./handover
 import ./loops { is_bump, is_loop }
 import ./split { Split }
 import ./station { Station }
 
 // `urgent` is the first to leave of those on the loop that the bump splits.
-pub type Advice =
-  | bump(mover: Int, target: Int, urgent: Int)
+pub type Hint =
+  | split(mover: Int, target: Int, urgent: Int)
   | hand_over(holder: Int, owner: Int)
   | peek(Int)
   | wait
 
 // Who's to be sent into whom.
-pub fn Advice.pair(self) -> (Int, Int)? {
+pub fn Hint.pair(self) -> (Int, Int)? {
   match self {
-    :bump(mover, target, _) | :hand_over(mover, target) => (mover, target)
+    :split(mover, target, _) | :hand_over(mover, target) => (mover, target)
     :peek(_) | :wait => none
   }
 }
@@ -56,15 +56,15 @@ spec fn is_due(station: Station, owner: Int) -> Bool {
 }
 
 // A known loop comes first, even before a handover to someone who's about to leave.
-pub fn for_station(station: Station) -> Advice {
+pub fn for_station(station: Station) -> Hint {
   // These are `split.choose`'s promises, in terms of the station's own clocks.
   claim every members: List<Int> {
     if can_split(station, members) {
-      result is :bump(_, _, urgent) and station.time_left(urgent) <= station.time_left(members[0])
+      result is :split(_, _, urgent) and station.time_left(urgent) <= station.time_left(members[0])
     }
   }
 
-  claim if result is :bump(mover, target, urgent) {
+  claim if result is :split(mover, target, urgent) {
     mover != target
       and (every who in [mover, target, urgent] {
         0 <= who < station.threads().size and station.can_nudge(who)
@@ -78,14 +78,14 @@ pub fn for_station(station: Station) -> Advice {
   }
 
   // The bump gives the urgent traveler their own bag, unless its holder is leaving.
-  claim if result is :bump(mover, target, urgent) {
+  claim if result is :split(mover, target, urgent) {
     every holder, bag in station.bags() {
       bag != urgent or (holder == mover and target == urgent) or station.walker(holder).is_leaving()
     }
   }
 
   // If the bump gets nobody their bag, then no bag on that loop could have got home anyway.
-  claim if result is :bump(mover, target, urgent) and station.bags()[mover] != target {
+  claim if result is :split(mover, target, urgent) and station.bags()[mover] != target {
     every members: List<Int> {
       if is_loop(station.threads(), members) and members[0] == urgent {
         every who in members {
@@ -112,7 +112,7 @@ pub fn for_station(station: Station) -> Advice {
   claim every holder in 0..station.threads().size {
     every owner in 0..station.threads().size {
       if is_handover(station, holder, owner) and is_due(station, owner) {
-        result is :hand_over(..) | :bump(..)
+        result is :hand_over(..) | :split(..)
       }
     }
   }
@@ -140,7 +140,7 @@ pub fn for_station(station: Station) -> Advice {
       })
   }
 
-  if best_split(station) is some(it) { return :bump(it.mover, it.target, it.urgent()) }
+  if best_split(station) is some(it) { return :split(it.mover, it.target, it.urgent()) }
   prove every holder in 0..station.threads().size {
     every owner in 0..station.threads().size {
       if is_handover(station, holder, owner) {

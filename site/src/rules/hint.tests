@@ -4,7 +4,7 @@ import ./helpers { bumps }
 import ./shift { Shift }
 import ./station { Event, Part, pose }
 
-test "the advice follows a thread until it closes, and then splits the loop" {
+test "the hint follows a thread until it closes, and then splits the loop" {
   var station = Station(:dawn, 1, :in_order)
   _ = station.peek(1)
   expect for_station(station) == :peek(2)
@@ -13,7 +13,7 @@ test "the advice follows a thread until it closes, and then splits the loop" {
   _ = station.peek(0)
 
   first_to_leave = station.crowd.walkers.find_where(walker => walker.platform == :one)
-  expect for_station(station) is :bump(mover, target, urgent)
+  expect for_station(station) is :split(mover, target, urgent)
     and first_to_leave == urgent
     and target == urgent
     and station.threads()[mover] == urgent
@@ -24,7 +24,7 @@ fn obey(shift: Shift, seed: Int, pace: Duration) -> Int {
   var station = Station(shift, seed, :shuffled(seed))
   while not station.is_over() {
     match for_station(station) {
-      :bump(mover, target, _) | :hand_over(mover, target) =>
+      :split(mover, target, _) | :hand_over(mover, target) =>
         station.nudge(mover, aim.without_drawing(station, mover, :person(target)).route)
       :peek(who) => _ = station.peek(who)
       :wait => {}
@@ -117,10 +117,10 @@ test "the unread tag of someone who's running doesn't hold back a handover" {
 test "a handover goes as soon as steam covers either of the two, or either's whistle blows" {
   vent = (270.0, 410.0)
   (parts, lasts, then) = each(
-    ([ada, Part { ..bruno, at: vent }], 6s, Advice.wait),
-    ([Part { ..ada, at: vent }, bruno], 6s, Advice.peek(1)),
-    ([ada, bruno], 15s, Advice.wait),
-    ([Part { ..ada, platform: :three }, bruno], 9s, Advice.peek(1)),
+    ([ada, Part { ..bruno, at: vent }], 6s, Hint.wait),
+    ([Part { ..ada, at: vent }, bruno], 6s, Hint.peek(1)),
+    ([ada, bruno], 15s, Hint.wait),
+    ([Part { ..ada, platform: :three }, bruno], 9s, Hint.peek(1)),
   )
 
   var station = pose(parts, two_leaves_in: 15s, three_leaves_in: 9s)
@@ -162,7 +162,7 @@ test "a known loop is split before a handover, however much later it departs" {
   cleo = Part { at: (100.0, 550.0), holds: 3, is_read: true, platform: :one }
   dev = Part { at: (400.0, 550.0), holds: 2, is_read: true, platform: :one }
   var station = pose([ada, bruno, cleo, dev], two_leaves_in: 15s)
-  expect for_station(station) == :bump(3, 2, 2)
+  expect for_station(station) == :split(3, 2, 2)
   expect follow(edit station) == [:bump(3, 2, :splits, [3, 2])]
   expect for_station(station) == :hand_over(0, 1)
 }
