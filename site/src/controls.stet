@@ -1,9 +1,8 @@
 // Peeking and nudging. A traveler's route can be drawn, or they can be tapped and then sent with a
 // second tap.
 import ./game
-import ./picture/pointing
+import ./picture/pointing { pixel_of, point_of, traveler_on_top }
 import ./rules/aim { Aim, Pointer }
-import ./rules/hall
 import ./rules/sketch { Sketch }
 import ./rules/vector { Vector }
 import ./rules/walker { Target }
@@ -13,7 +12,8 @@ const drag_pixels = 10.0
 
 const sidestep = 130.0
 
-data Press { pointer_id: Int, start: Vector, who: Int?, is_drag: Bool = false }
+// `who` is the traveler that it went down on, if any.
+data Press { pointer_id: Int, first_pixel: Vector, who: Int?, is_drag: Bool = false }
 
 var press: Press? = none
 var pointer: Pointer? = none
@@ -50,7 +50,7 @@ task watch_pointer {
   restart on game.station.clock
 
   await next_draw()
-  if @pointer is some(resting) { place_pointer(resting.at) }
+  if @pointer is some(resting) { place_pointer(resting.at()) }
 }
 
 pub fn cancel() {
@@ -59,24 +59,21 @@ pub fn cancel() {
   @drawing = none
 }
 
-// The event gives pixels on the screen, and the picture may be drawn at any size.
-fn scale_of(event: PointerEvent) -> F64 { hall.width / event.width }
-
-fn point_of(event: PointerEvent) -> Vector { pixel_of(event) * scale_of(event) }
-
-fn pixel_of(event: PointerEvent) -> Vector { Vector { x: event.x, y: event.y } }
-
-// Until a press becomes a drag it's on whom it will tap, though their mark has gone meanwhile.
 fn place_pointer(at: Vector) {
-  tapped = if @press is some(held) and not held.is_drag { held.who } else { none }
-  @pointer = Pointer { at, over: if tapped is none { pointing.owner_at(at) } else { tapped } }
+  @pointer = if @press is some(held) and not held.is_drag and held.who is some(who) {
+    Pointer.pressing(at, who)
+  } else {
+    Pointer.over(at, traveler_on_top(at))
+  }
 }
 
 pub fn pointer_down(event: PointerEvent) {
   if game.phase != :playing or event.button != 0 or @press is not none { return }
   at = point_of(event)
-  who = aim.traveler_at(game.station, Pointer { at, over: pointing.owner_at(at, with_marks: true) })
-  @press = Press { pointer_id: event.id, start: pixel_of(event), who }
+
+  // The marks go as soon as there's a pointer, so only a press can land on one.
+  who = aim.traveler_at(game.station, :over(at, traveler_on_top(at, with_marks: true)))
+  @press = Press { pointer_id: event.id, first_pixel: pixel_of(event), who }
   place_pointer(at)
 }
 
@@ -85,10 +82,10 @@ pub fn pointer_move(event: PointerEvent) {
   if @press is some(held)
       and not held.is_drag
       and held.who is some(who)
-      and held.start.distance_to(pixel_of(event)) > drag_pixels {
+      and held.first_pixel.distance_to(pixel_of(event)) > drag_pixels {
     @press = Press { ..held, is_drag: true }
     @picked = who
-    @drawing = Sketch(held.start * scale_of(event))
+    @drawing = Sketch(pointing.to_hall(held.first_pixel, event))
   }
 
   move_to(point_of(event))
@@ -113,7 +110,7 @@ pub fn pointer_up(event: PointerEvent) {
     tap(who)
   } else {
     // If the pointer hasn't moved, the route is the very one whose forecast is showing.
-    if @pointer?.at != point_of(event) { move_to(point_of(event)) }
+    if @pointer?.at() != point_of(event) { move_to(point_of(event)) }
     if @aiming is some(who) and @offer is some(offer) { game.nudge(who, offer.route) }
     cancel()
   }

@@ -1,5 +1,12 @@
 // The whole picture, from the back wall forward. A tag that has been read goes over the name
 // plates, and a forecast goes over everything.
+//
+// The game relies on one label, `data-who`, which has a traveler's number. It's on each piece that
+// can be pointed at, and pointing.stet reads it, along with the classes `concourse` and
+// `prospects`.
+//
+// The other labels for travelers have a name, and are only for tests: `data-name` is on a figure,
+// `data-carrier` on a tag, `data-holder` on a thread and `data-over` on a mark.
 import ../commentary
 import ../controls
 import ../game

@@ -15,8 +15,15 @@ const body_center = Vector { x: 0.0, y: -22.0 }
 
 const reach = 54.0
 
-// A point of the picture, and the traveler who's drawn on top there.
-pub data Pointer { at: Vector, over: Int? = none }
+// A point of the hall. One that's `over` has whoever is drawn on top there. One that's `pressing`
+// went down on a traveler and hasn't become a drag, so it stays with them whatever is drawn there.
+pub type Pointer = over(at: Vector, on_top: Int?) | pressing(at: Vector, who: Int)
+
+pub fn Pointer.at(self) -> Vector {
+  match self {
+    :over(at, _) | :pressing(at, _) => at
+  }
+}
 
 pub fn traveler_at(station: Station, pointer: Pointer) -> Int? {
   // It's never anyone who's hidden or gone, whatever the picture says.
@@ -25,18 +32,18 @@ pub fn traveler_at(station: Station, pointer: Pointer) -> Int? {
   }
 
   // Someone who's still coming in from the street can't be taken, and nor is their neighbor.
-  if pointer.over is some(who) {
+  if pointer is :over(_, some(who)) | :pressing(_, who) {
     return if station.in_sight().has(who) { who } else { none }
   }
 
-  feet = pointer.at - body_center
+  feet = pointer.at() - body_center
   gaps = station.in_sight().map(who => (who, station.seen_at(who).distance_to(feet)))
   (nearest, gap) = try gaps.min_by(it => it.1)
   if gap <= reach { nearest } else { none }
 }
 
 pub fn target_at(station: Station, pointer: Pointer) -> Target {
-  who = traveler_at(station, pointer) else return :spot(hall.nearest_on_floor(pointer.at))
+  who = traveler_at(station, pointer) else return :spot(hall.nearest_on_floor(pointer.at()))
   :person(who)
 }
 

@@ -8,7 +8,7 @@ import ./walker { Route, Target }
 fn trace_out(station: Station, hand: [Vector]) -> Sketch {
   var line = Sketch(hand[0])
   for i in 1..hand.size {
-    end = aim.target_at(station, aim.Pointer { at: hand[i - 1] })
+    end = aim.target_at(station, :over(hand[i - 1], none))
     lane = if end == :person(0) {
       []
     } else {
@@ -23,7 +23,7 @@ fn trace_out(station: Station, hand: [Vector]) -> Sketch {
 
 // The route that Ada gets if the pointer passes through these points and is let go at the last.
 fn drawn(station: Station, hand: [Vector]) -> Route {
-  end = aim.target_at(station, aim.Pointer { at: hand[hand.size - 1] })
+  end = aim.target_at(station, :over(hand[hand.size - 1], none))
   aim.as_drawn(station, 0, trace_out(station, hand), end).route
 }
 
