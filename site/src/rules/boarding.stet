@@ -22,6 +22,9 @@ pub spec fn keeps_boarders_out(before: [Walker], after: [Walker], vents: [Vent])
 
 // A clear way out of the steam comes first, even partway through making way for someone.
 pub fn walk(edit crowd: Crowd, who: Int, stride: F64, vents: [Vent]) {
+  proved require 0 <= who < crowd.walkers.size and crowd.walkers[who].is_boarding()
+  claim keeps_boarders_out(old crowd.walkers, crowd.walkers, vents)
+
   (here, door) = (crowd.walkers[who].position, crowd.walkers[who].door())
   match way_out(crowd, who, vents) {
     some(:clear(exit)) => walk_out(edit crowd, who, exit, stride)
@@ -34,6 +37,8 @@ pub fn walk(edit crowd: Crowd, who: Int, stride: F64, vents: [Vent]) {
 
 // This is none for someone who isn't in the steam.
 fn way_out(crowd: Crowd, who: Int, vents: [Vent]) -> WayOut? {
+  claim (result is not none) == steam.is_in_steam(crowd.walkers[who].position, vents)
+
   here = crowd.walkers[who].position
   vent = try vents.first_where(vent => vent.threatens(here))
   var people = List<Vector>()
