@@ -1,6 +1,6 @@
 import test_tabs { css, open_tab, wait }
 import ./luck { Luck }
-import ./playing { LoadedDice, begin, names, tap }
+import ./playing { LoadedDice, begin, click_on, names, tag, tap, wait_for_routes_to_end }
 
 with test_tabs
 
@@ -10,6 +10,29 @@ test "the page opens on a crowd that mills about, with one suitcase each" {
   expect tab.count(css(".traveler .suitcase")) == 10
   wait(2s)
   expect tab.count(css(".traveler.walking")) > 0
+}
+
+test "README.md's example hands back a bag, whichever way the three are dealt" {
+  set_time_limit(120s)
+  tab = begin(:dawn)
+  var deals = Set<Bool>()
+  for _ in 0..6 {
+    [a, b, c] = names(tab) else panic("three start")
+    for name in [a, b, c] { click_on(tab, name) }
+    expect tab.count(css(".loop")) == 1
+    deals.add(b.starts_with(tag(tab, a)))
+
+    prompt = tab.texts(css(".prompt"))[0]
+    ["Drag", first, "into", second, ..] = prompt.split(' ').list() else panic("it names no pair")
+    click_on(tab, first)
+    click_on(tab, second)
+    wait_for_routes_to_end(tab)
+    expect tab.texts(css(".tag.own")) == ["✓"] and tab.texts(css(".reunited")) == ["1 of 7"]
+    tab.click("Pause")
+    tab.click("Start over")
+  }
+
+  expect deals.size == 2
 }
 
 test "a pause stops the clocks, and a shift can be resumed, started over or left" {

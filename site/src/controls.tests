@@ -1,8 +1,9 @@
 import test_tabs { BrowserTab, css, wait }
 import ./luck { Luck }
 import ./playing {
-  LoadedDice, begin, bump, feet, line_in, names, nearest_to_the_vent, place, point_to, read_the_row,
-  route_count, row_of_three, send_to_spot, send_to_the_vent, tag, touch_at, wait_for_routes_to_end,
+  LoadedDice, begin, bump, click_on, feet, line_in, names, nearest_to_the_vent, place, point_to,
+  read_the_row, route_count, row_of_three, send_to_spot, send_to_the_vent, tag, touch_at,
+  wait_for_routes_to_end,
 }
 
 with test_tabs, Luck = LoadedDice {}
@@ -12,12 +13,7 @@ fn is_aiming(tab: BrowserTab) -> Bool { tab.count(css(".aim")) == 1 }
 test "a click peeks, and a drag along the thread hands the bag back" {
   tab = begin(:dawn, with_sound: true)
   [a, b, c] = names(tab) else panic("three start")
-  for name in [a, b, c] {
-    point_to(tab, name)
-    tab.pointer_down()
-    tab.pointer_up()
-  }
-
+  for name in [a, b, c] { click_on(tab, name) }
   point_to(tab, a)
   tab.pointer_down()
   point_to(tab, b)

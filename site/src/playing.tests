@@ -57,6 +57,12 @@ pub fn point_to(tab: BrowserTab, name: Str) {
   tab.point_at(css(".concourse"), x, y - 25.0)
 }
 
+pub fn click_on(tab: BrowserTab, name: Str) {
+  point_to(tab, name)
+  tab.pointer_down()
+  tab.pointer_up()
+}
+
 pub fn click_at(tab: BrowserTab, x: F64, y: F64) {
   tab.point_at(css(".concourse"), x, y)
   tab.pointer_down()
