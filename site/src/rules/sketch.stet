@@ -17,7 +17,7 @@ pub type Sketch {
   // taken up when it spares the walker a return trip, and dropped when the stroke would.
   shortcut: List<Vector>? = none,
   retreats: Retreats = Retreats(),
-} where not stroke.is_empty()
+} where not stroke.is_empty() and shortcut?.size != 0
 
 pub fn Sketch.new(start: Vector) -> Sketch { Sketch { stroke: [hall.nearest_on_floor(start)] } }
 
